@@ -1,0 +1,17 @@
+# Notes
+
+## Open questions
+- **What if no covering fits the budget?** A cell lies in one face, so a circle that touches three
+  faces needs three cells. SPEC.md lets us neither go over the budget nor leave part of the circle
+  out, so `cover` fails, and says how many cells it needs. A budget of 8 or more never fails.
+- **Are cells that only share a corner neighbors?** We say no. Every cell has three neighbors, one
+  across each side. To find all the cells near a place, cover a circle around it.
+
+## Rules that must always hold
+1. A cell's descendants take up one unbroken range of numbers, and no other cell is in that range.
+2. If you're my neighbor, I'm yours, and we really do share a side, even across a seam.
+3. The cell that I get for a place has that place in it, and is inside the place's coarser cells.
+4. A covering never leaves out part of my circle, however tight the budget.
+5. A covering never has more cells than my budget, and a tighter budget only makes it coarser.
+6. A covering is sorted, has no overlaps, and has a parent in place of any four siblings.
+7. A covering says that it contains a cell exactly when it holds all of that cell.

@@ -1,0 +1,3 @@
+# globecells
+
+One 64-bit number for a triangle of the globe, at any scale. A package for Stet programs.
