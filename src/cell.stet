@@ -1,0 +1,123 @@
+// Cell numbers, and all that can be worked out from their bits.
+//
+// From the highest bit down, a number has three bits for the face, a digit of two bits for each
+// level, a marker bit of 1, and then zeros:
+//
+//   fff 1000000…0    a whole face, at level 0
+//   fff dd dd 10…0   level 2
+//   fff dd dd … dd 1 level 30, a leaf
+//
+// Digit 0 is the middle child, and 1, 2 and 3 are the children at the x, y and z corners.
+
+// This is as many digits as fit between the face and the marker.
+pub const max_level = 30
+
+const face_shift = 61
+
+// The places where a marker can be. These are also the high bits of the digits, one level down.
+const marker_places: u64 = 0x1555_5555_5555_5555
+
+pub type Level = Int where 0 <= it <= max_level
+
+// Bits 0, 1 and 2 of a face say whether x, y and z are negative on it.
+pub type Face = Int where 0 <= it < 8
+
+pub type Cell { pub readonly number: u64 }
+  claim is_cell_number(@number)
+
+pub Cell is Equal
+pub Cell is Ordered
+
+fn lowest_bit(n: u64) -> u64 { n & (0 -% n) }
+
+fn is_cell_number(n: u64) -> Bool { (lowest_bit(n) & marker_places) != 0 }
+
+fn marker_at(level: Level) -> u64 { u64(1) << (2 * (max_level - level)) }
+
+// Returns none if no cell has this number.
+pub fn Cell.from_number(number: u64) -> Cell? {
+  claim (result is not none) == (number.trailing_zeros() <= 60 and number.trailing_zeros() % 2 == 0)
+  claim if result is some(cell) { cell.number == number }
+
+  if is_cell_number(number) { Cell { number } } else { none }
+}
+
+// The cell that is a whole face.
+pub fn Cell.from_face(face: Face) -> Cell {
+  claim result.face() == face and result.level() == 0
+
+  Cell { number: (u64(face) << face_shift) | marker_at(0) }
+}
+
+fn Cell.marker(self) -> u64 { lowest_bit(@number) }
+
+pub fn Cell.face(self) -> Face { Int(@number >> face_shift) }
+
+// 0 for a whole face, and 30 for a leaf.
+pub fn Cell.level(self) -> Level { max_level - @number.trailing_zeros() / 2 }
+
+// Returns none for a whole face.
+pub fn Cell.parent(self) -> Cell? {
+  claim (result is none) == (@level() == 0)
+  claim if result is some(parent) { parent.level() == @level() - 1 and parent.contains(self) }
+
+  if @marker() == marker_at(0) { none } else { @with_marker(@marker() << 2) }
+}
+
+// The cell at `level` that contains this one. Returns none if that level is finer than this cell's.
+pub fn Cell.ancestor(self, level: Level) -> Cell? {
+  claim (result is none) == (level > @level())
+  claim if result is some(ancestor) { ancestor.level() == level and ancestor.contains(self) }
+
+  if marker_at(level) < @marker() { none } else { @with_marker(marker_at(level)) }
+}
+
+fn Cell.with_marker(self, marker: u64) -> Cell {
+  proved require lowest_bit(marker) == marker and is_cell_number(marker)
+
+  Cell { number: (@number & (0 -% marker)) | marker }
+}
+
+// The four children in order of number: the middle one, and then those at the x, y and z corners.
+// Returns none for a leaf.
+pub fn Cell.children(self) -> [Cell; 4]? {
+  claim (result is none) == (@level() == max_level)
+
+  step = @marker() >> 2
+  if step == 0 { return none }
+
+  [
+    Cell { number: @number - 3 * step },
+    Cell { number: @number - step },
+    Cell { number: @number + step },
+    Cell { number: @number + 3 * step },
+  ]
+}
+
+// The lowest number of this cell's range. The range holds the cell and its descendants, and no
+// other cell.
+pub fn Cell.range_first(self) -> u64 { (@number & (@number - 1)) | 1 }
+
+// The highest number of this cell's range.
+pub fn Cell.range_last(self) -> u64 { @number | (@number - 1) }
+
+// Says whether `other` is this cell or one of its descendants.
+pub fn Cell.contains(self, other: Cell) -> Bool {
+  (@range_first() <= other.number) & (other.number <= @range_last())
+}
+
+// Says whether two cells share any area, which is so just when one contains the other.
+pub fn Cell.intersects(self, other: Cell) -> Bool {
+  claim result == (@contains(other) or other.contains(self))
+
+  (@range_first() <= other.range_last()) & (other.range_first() <= @range_last())
+}
+
+// A cell prints as its face and its digits, as in "5/0132".
+pub Cell is Shown {
+  fn text(self) -> Text {
+    var text = "{@face()}/"
+    for level in 1..=@level() { text.add("{(@number >> (face_shift - 2 * level)) & 3}") }
+    text
+  }
+}
