@@ -7,20 +7,33 @@
 //   fff dd dd 10…0   level 2
 //   fff dd dd … dd 1 level 30, a leaf
 //
-// Digit 0 is the middle child, and 1, 2 and 3 are the children at the x, y and z corners.
+// Digit 0 is the middle child, and 1, 2 and 3 are the children at the x, y and z corners. A
+// face's x corner is the one on the x axis. A child's sides are parallel to its parent's sides of
+// the same name, so the middle child is turned half a turn:
+//
+//          z
+//         / \
+//        / 3 \
+//       /_____\
+//      / \ 0 / \
+//     / 1 \ / 2 \
+//    x_____V_____y
 
 // This is as many digits as fit between the face and the marker.
 pub const max_level = 30
 
 const face_shift = 61
 
-// The places where a marker can be. These are also the high bits of the digits, one level down.
 const marker_places: u64 = 0x1555_5555_5555_5555
+const digit_low_bits: u64 = 0x0aaa_aaaa_aaaa_aaaa
 
 pub type Level = Int where 0 <= it <= max_level
 
 // Bits 0, 1 and 2 of a face say whether x, y and z are negative on it.
 pub type Face = Int where 0 <= it < 8
+
+// A cell's side is named for the corner that it's opposite.
+pub type Side = x | y | z
 
 pub type Cell { pub readonly number: u64 }
   claim is_cell_number(@number)
@@ -112,6 +125,35 @@ pub fn Cell.intersects(self, other: Cell) -> Bool {
 
   (@range_first() <= other.range_last()) & (other.range_first() <= @range_last())
 }
+
+// The cell of the same level that shares `side` with this one. It calls that side by the same name.
+pub inline fn Cell.neighbor(self, side: Side) -> Cell {
+  claim result != self and result.level() == @level()
+
+  // Of four siblings, the middle one and the one at the opposite corner meet at `side`, and the
+  // other two lie along their parent's. So the walk turns at the last digit that's 0 or `corner`.
+  corner = u64(Int(side) + 1)
+  below_marker = @number ^ (@number - 1)
+  along_side = match side {
+    :x => @number >> 1
+    :y => @number
+    :z => @number ^ (@number >> 1)
+  }
+
+  turns = ~along_side & digit_low_bits & ~below_marker
+
+  // With no turn, the side is on a seam, and the next face is this one's mirror image.
+  if turns == 0 {
+    return Cell { number: @number ^ (u64(1) << (face_shift + Int(side))) }
+  }
+
+  // One xor swaps 0 with `corner` at the turn, and the other two digits with each other after it.
+  changed = ((lowest_bit(turns) << 2) - 1) & ~below_marker
+  Cell { number: @number ^ ((digit_low_bits * corner) & changed) }
+}
+
+// The neighbors across the x, y and z sides.
+pub fn Cell.neighbors(self) -> [Cell; 3] { [@neighbor(:x), @neighbor(:y), @neighbor(:z)] }
 
 // A cell prints as its face and its digits, as in "5/0132".
 pub Cell is Shown {

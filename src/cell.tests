@@ -55,3 +55,29 @@ test "a range runs from the first leaf to the last" (path: Path) {
   expect path.cell().range_first() == named(path.name() + "0".repeat(rest)).number
   expect path.cell().range_last() == named(path.name() + "3".repeat(rest)).number
 }
+
+test "a neighbor is a sibling, a cousin, or the same cell of the next face" {
+  expect named("0/0").neighbors() == [named("0/1"), named("0/2"), named("0/3")]
+  expect named("0/012").neighbor(:z) == named("0/321")
+  expect named("0/121").neighbor(:z) == named("4/121")
+  expect named("5/").neighbors() == [named("4/"), named("7/"), named("1/")]
+}
+
+test "a step from a leaf can change every digit" {
+  expect named("2/0" + "2".repeat(29)).neighbor(:x) == named("2/1" + "3".repeat(29))
+  expect named("2/" + "3".repeat(30)).neighbor(:x) == named("3/" + "3".repeat(30))
+}
+
+// Crossing x and y sides in turn follows a row of triangles. The row on the equator has 2^level
+// that point up and one fewer that point down, on each of four faces.
+test "a walk along the equator goes once around the globe" {
+  level = each(0..7)
+  start = named("0/" + "1".repeat(level))
+  var cell = start, seen = Set<Cell>()
+  while not seen.has(cell) {
+    seen.add(cell)
+    cell = cell.neighbor(if seen.size % 2 == 0 { :x } else { :y })
+  }
+
+  expect cell == start and seen.size == 4 * (2 * (1 << level) - 1)
+}

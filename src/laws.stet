@@ -1,6 +1,6 @@
 // Rules about several calls. This file is only here for its proofs.
 
-import ./cell { Cell }
+import ./cell { Cell, Side }
 
 // A cell's face and digits, with the marker and the zeros cut off.
 spec fn path(cell: Cell, level: Int) -> u64 { cell.number >> (61 - 2 * level.clamp(0, 30)) }
@@ -24,7 +24,29 @@ pub proof fn children_divide_their_parent(cell: Cell) {
       and c.range_last() + 2 == d.range_first()
       and d.range_last() == cell.range_last()
   }
+
   claim if cell.children() is some([a, b, c, d]) {
     a.parent() == cell and b.parent() == cell and c.parent() == cell and d.parent() == cell
   }
+}
+
+pub proof fn stepping_back_returns(cell: Cell, side: Side) {
+  claim cell.neighbor(side).neighbor(side) == cell by { cases side }
+}
+
+pub proof fn being_neighbors_is_mutual(a: Cell, b: Cell) {
+  claim a.neighbors().has(b) == b.neighbors().has(a)
+
+  stepping_back_returns(a, :x)
+  stepping_back_returns(a, :y)
+  stepping_back_returns(a, :z)
+  stepping_back_returns(b, :x)
+  stepping_back_returns(b, :y)
+  stepping_back_returns(b, :z)
+}
+
+pub proof fn the_three_neighbors_differ(cell: Cell) {
+  claim cell.neighbor(:x) != cell.neighbor(:y)
+  claim cell.neighbor(:y) != cell.neighbor(:z)
+  claim cell.neighbor(:z) != cell.neighbor(:x)
 }
