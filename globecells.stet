@@ -3,10 +3,15 @@
 pub module
 
 import ./src/cell
+import ./src/point
 
 pub type Cell = cell.Cell
 pub type Face = cell.Face
 pub type Level = cell.Level
 pub type Side = cell.Side
 
+pub type Point = point.Point
+pub type InvalidPoint = point.InvalidPoint
+
 pub const max_level = cell.max_level
+pub const earth_radius = point.earth_radius
