@@ -19,6 +19,10 @@
 //     / 1 \ / 2 \
 //    x_____V_____y
 
+import ./grid { Triangle }
+import ./point { Point, earth_radius }
+import ./vector { Vector }
+
 // This is as many digits as fit between the face and the marker.
 pub const max_level = 30
 
@@ -60,6 +64,23 @@ pub fn Cell.from_face(face: Face) -> Cell {
   claim result.face() == face and result.level() == 0
 
   Cell { number: (u64(face) << face_shift) | marker_at(0) }
+}
+
+// The cell of a level that has `point` in it. A point on a boundary always gets the same one of the
+// cells that meet there.
+pub fn Cell.at(point: Point, level: Level = max_level) -> Cell {
+  claim result.level() == level and result.contains(Cell.leaf_at(point))
+
+  Cell.leaf_at(point).with_marker(marker_at(level))
+}
+
+internal fn Cell.leaf_at(point: Point) -> Cell {
+  claim result.level() == max_level
+
+  direction = point.direction()
+  Cell {
+    number: (grid.face_toward(direction) << face_shift) | (grid.leaf_digits(direction) << 1) | 1,
+  }
 }
 
 fn Cell.marker(self) -> u64 { lowest_bit(@number) }
@@ -154,6 +175,30 @@ pub inline fn Cell.neighbor(self, side: Side) -> Cell {
 
 // The neighbors across the x, y and z sides.
 pub fn Cell.neighbors(self) -> [Cell; 3] { [@neighbor(:x), @neighbor(:y), @neighbor(:z)] }
+
+internal fn Cell.triangle(self) -> Triangle {
+  level = @level()
+  Triangle.from_digits(@number >> (face_shift - 2 * level), level)
+}
+
+fn Cell.point_toward(self, on_face_0: Vector) -> Point {
+  Point.toward(grid.mirrored(on_face_0, @face()))
+}
+
+pub fn Cell.center(self) -> Point {
+  [a, b, c] = @triangle().corners()
+  @point_toward(a.plus(b).plus(c))
+}
+
+// The x, y and z corners, which great circles join. Seen from above, they run counterclockwise on
+// faces 0, 3, 5 and 6, and clockwise on the others.
+pub fn Cell.corners(self) -> [Point; 3] {
+  [a, b, c] = @triangle().corners()
+  [@point_toward(a), @point_toward(b), @point_toward(c)]
+}
+
+// In square meters.
+pub fn Cell.area(self) -> F64 { @triangle().area() * earth_radius * earth_radius }
 
 // A cell prints as its face and its digits, as in "5/0132".
 pub Cell is Shown {

@@ -1,6 +1,8 @@
-// Ways to make cells, for the tests.
+// Ways to make cells and points for the tests, and a plain model of where the cells are.
 
 import ./cell { Cell, Face, Level }
+import ./point { Point }
+import ./vector { Vector }
 
 // The cell with this face and these digits, as in "5/0132". It follows the format one digit at a
 // time, and uses none of the package's bit tricks.
@@ -31,4 +33,65 @@ pub fn all_cells(level: Level) -> List<Cell> {
   }
 
   names.map(name => named(name))
+}
+
+// A point, in a form that tests can generate. It's often on a seam or a pole, or a hair from one.
+pub data Place { latitude: Angle, longitude: Angle, is_east: Bool }
+pub data Angle { eighths: Eighths, offset: i32, fineness: Fineness }
+pub type Eighths = Int where -2 <= it <= 2
+pub type Fineness = Int where 0 <= it <= 16
+
+fn Angle.degrees(self) -> F64 {
+  offset = F64(@offset) / F64(1 << 31) * 45.0 / F64(10.pow(@fineness))
+  degrees = 45.0 * F64(@eighths)
+  if (degrees + offset).abs() <= 90.0 { degrees + offset } else { degrees - offset }
+}
+
+pub fn Place.point(self) -> Point {
+  Point(@latitude.degrees(), @longitude.degrees() + if @is_east { 90.0 } else { -90.0 })
+}
+
+fn Vector.times(self, factor: F64) -> Vector {
+  Vector { x: @x * factor, y: @y * factor, z: @z * factor }
+}
+
+// A cell's corners on the octahedron, found by halving its face's sides once for each digit.
+pub fn plain_corners(cell: Cell) -> [Vector; 3] {
+  name = "{cell}"
+  face = Int(name[0] - '0')
+  var a = Vector { x: if face % 2 == 0 { 1.0 } else { -1.0 }, y: 0.0, z: 0.0 }
+  var b = Vector { x: 0.0, y: if face / 2 % 2 == 0 { 1.0 } else { -1.0 }, z: 0.0 }
+  var c = Vector { x: 0.0, y: 0.0, z: if face < 4 { 1.0 } else { -1.0 } }
+  for digit in name.bytes[2..] {
+    (ab, bc, ca) = (a.plus(b).times(0.5), b.plus(c).times(0.5), c.plus(a).times(0.5))
+    (a, b, c) = match digit {
+      '0' => (bc, ca, ab)
+      '1' => (a, ab, ca)
+      '2' => (ab, b, bc)
+      else => (ca, bc, c)
+    }
+  }
+
+  [a, b, c]
+}
+
+// The angle from a unit vector to the nearest point of a cell, which is 0 if it's inside.
+pub fn angle_to_cell(from: Vector, cell: Cell) -> F64 {
+  corners = plain_corners(cell)
+  var nearest = F64.infinity(), is_inside = true
+  for i in 0..3 {
+    (a, b, opposite) = (corners[i], corners[(i + 1) % 3], corners[(i + 2) % 3])
+    nearest = min(nearest, from.angle_to(a))
+
+    // Subtracting first is exact, and keeps the digits of a short side.
+    across = a.cross(b.plus(a.times(-1.0)))
+    normal = across.times(1.0 / across.length())
+    height = from.dot(normal)
+    if height * opposite.dot(normal) < 0.0 { is_inside = false }
+    if normal.cross(a).dot(from) > 0.0 and b.cross(normal).dot(from) > 0.0 {
+      nearest = min(nearest, height.abs().atan2(normal.cross(from).length()))
+    }
+  }
+
+  if is_inside { 0.0 } else { nearest }
 }

@@ -1,6 +1,7 @@
 // Rules about several calls. This file is only here for its proofs.
 
-import ./cell { Cell, Side }
+import ./cell { Cell, Level, Side }
+import ./point { Point }
 
 // A cell's face and digits, with the marker and the zeros cut off.
 spec fn path(cell: Cell, level: Int) -> u64 { cell.number >> (61 - 2 * level.clamp(0, 30)) }
@@ -49,4 +50,19 @@ pub proof fn the_three_neighbors_differ(cell: Cell) {
   claim cell.neighbor(:x) != cell.neighbor(:y)
   claim cell.neighbor(:y) != cell.neighbor(:z)
   claim cell.neighbor(:z) != cell.neighbor(:x)
+}
+
+pub proof fn the_cells_of_a_point_are_nested(point: Point, coarse: Level, fine: Level) {
+  require coarse <= fine
+
+  claim if Cell.at(point, coarse) returns outer and Cell.at(point, fine) returns inner { outer.contains(inner) }
+
+  if Cell.at(point, coarse) returns outer and Cell.at(point, fine) returns inner {
+    prove outer.intersects(inner)
+    a_descendant_is_finer(inner, outer)
+  }
+}
+
+proof fn a_descendant_is_finer(cell: Cell, other: Cell) {
+  claim if cell.contains(other) and other != cell { other.level() > cell.level() } by bits
 }

@@ -1,0 +1,69 @@
+import math { pi }
+import ./cell { Cell, Level, Side }
+import ./helpers { Path, Place, all_cells, angle_to_cell, named, plain_corners }
+import ./point { Point, earth_radius }
+
+// This is about 13 nanometers on the ground.
+const rounding = 2e-15
+
+test "the faces are numbered by the signs of x, y and z" {
+  for face, longitude in [45.0, 135.0, -45.0, -135.0] {
+    expect Cell.at(Point(30.0, longitude), 0) == Cell.from_face(face)
+    expect Cell.at(Point(-30.0, longitude), 0) == Cell.from_face(face + 4)
+  }
+}
+
+test "a place with several names has one cell" {
+  expect Cell.at(Point(90.0, each(0.0, -120.0, 180.0))) == named("0/" + "3".repeat(30))
+  expect Cell.at(Point(-90.0, each(0.0, 77.0))) == named("4/" + "3".repeat(30))
+  expect Cell.at(Point(-0.0, -0.0)) == named("0/" + "1".repeat(30))
+  expect Cell.at(Point(-20.0, 180.0)) == Cell.at(Point(-20.0, -180.0))
+}
+
+test "a point is inside its cell" (place: Place, level: Level) {
+  point = place.point()
+  expect angle_to_cell(point.direction(), Cell.at(point, level)) < rounding
+}
+
+test "a corner, where cells meet, gets a leaf that touches it" (path: Path) {
+  for corner in path.cell().corners() {
+    expect angle_to_cell(corner.direction(), Cell.at(corner)) < rounding
+  }
+}
+
+test "a cell's center leads back to it" (path: Path) {
+  expect Cell.at(path.cell().center(), path.level) == path.cell()
+}
+
+test "the corners are those that halving the sides gives" (path: Path) {
+  cell = path.cell()
+  expected = plain_corners(cell)
+  for i in 0..3 {
+    expect mirrored(cell.triangle().corners()[i], cell.face()) == expected[i]
+    expect cell.corners()[i].direction().angle_to(expected[i]) < rounding
+  }
+}
+
+fn shares_side(cell: Cell, side: Side) -> Bool {
+  (ours, theirs) = (plain_corners(cell), plain_corners(cell.neighbor(side)))
+  [0, 1, 2].all(i => theirs.has(ours[i]) == (i != Int(side)))
+}
+
+test "neighbors share the two corners of their side" (path: Path, side: Side) {
+  expect shares_side(path.cell(), side)
+}
+
+test "every coarse cell shares a side with each neighbor" {
+  for cell in all_cells(each(0..=3)) { expect Side.all.all(side => shares_side(cell, side)) }
+}
+
+test "the cells of a level add up to the globe, and differ in area by at most 5.2 times" {
+  areas = all_cells(each(0..=4)).map(cell => cell.area())
+  expect (areas.sum() / (4.0 * pi * earth_radius * earth_radius)).is_near(1.0, 1e-13)
+  expect areas.max() is some(most) and areas.min() is some(least) and most < 5.2 * least
+}
+
+test "children's areas add up to their parent's" (path: Path) {
+  children = path.cell().children() else return
+  expect (children.sum(child => child.area()) / path.cell().area()).is_near(1.0, 1e-13)
+}
