@@ -3,6 +3,7 @@
 pub module
 
 import ./src/cell
+import ./src/covering
 import ./src/point
 
 pub type Cell = cell.Cell
@@ -12,6 +13,8 @@ pub type Side = cell.Side
 
 pub type Point = point.Point
 pub type InvalidPoint = point.InvalidPoint
+
+pub type Covering = covering.Covering
 
 pub const max_level = cell.max_level
 pub const earth_radius = point.earth_radius

@@ -55,7 +55,9 @@ pub proof fn the_three_neighbors_differ(cell: Cell) {
 pub proof fn the_cells_of_a_point_are_nested(point: Point, coarse: Level, fine: Level) {
   require coarse <= fine
 
-  claim if Cell.at(point, coarse) returns outer and Cell.at(point, fine) returns inner { outer.contains(inner) }
+  claim if Cell.at(point, coarse) returns outer and Cell.at(point, fine) returns inner {
+    outer.contains(inner)
+  }
 
   if Cell.at(point, coarse) returns outer and Cell.at(point, fine) returns inner {
     prove outer.intersects(inner)
