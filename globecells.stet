@@ -3,6 +3,8 @@
 pub module
 
 import ./src/cell
+import ./src/circle
+import ./src/cover
 import ./src/covering
 import ./src/point
 
@@ -14,7 +16,17 @@ pub type Side = cell.Side
 pub type Point = point.Point
 pub type InvalidPoint = point.InvalidPoint
 
+pub type Circle = circle.Circle
+pub type InvalidRadius = circle.InvalidRadius
 pub type Covering = covering.Covering
+pub type BudgetTooSmall = cover.BudgetTooSmall
 
 pub const max_level = cell.max_level
 pub const earth_radius = point.earth_radius
+
+// Returns at most `budget` cells that together hold the whole circle. None is finer than
+// `finest_level`. A budget of 8 or more never fails.
+pub fn cover(circle: Circle, budget: Int, finest_level: Level = max_level) -> Covering
+    fails BudgetTooSmall {
+  cover.cover(circle, budget, finest_level)
+}

@@ -1,7 +1,9 @@
-// Ways to make cells and points for the tests, and a plain model of where the cells are.
+// Ways to make cells, points and circles for tests, and a plain model of where the cells are.
 
+import math { pi }
 import ./cell { Cell, Face, Level }
-import ./point { Point }
+import ./circle { Circle }
+import ./point { Point, earth_radius }
 import ./vector { Vector }
 
 // The cell with this face and these digits, as in "5/0132". It follows the format one digit at a
@@ -51,8 +53,12 @@ pub fn Place.point(self) -> Point {
   Point(@latitude.degrees(), @longitude.degrees() + if @is_east { 90.0 } else { -90.0 })
 }
 
-fn Vector.times(self, factor: F64) -> Vector {
-  Vector { x: @x * factor, y: @y * factor, z: @z * factor }
+// A circle, in a form that tests can generate. Its radius is often a hair from none of the globe,
+// half of it or all of it.
+pub data Disk { center: Place, radius: Angle }
+
+pub fn Disk.circle(self) -> Circle {
+  Circle(@center.point(), (@radius.degrees() + 90.0) / 180.0 * pi * earth_radius)
 }
 
 // A cell's corners on the octahedron, found by halving its face's sides once for each digit.
@@ -84,11 +90,14 @@ pub fn angle_to_cell(from: Vector, cell: Cell) -> F64 {
     nearest = min(nearest, from.angle_to(a))
 
     // Subtracting first is exact, and keeps the digits of a short side.
-    across = a.cross(b.plus(a.times(-1.0)))
+    across = a.cross(b.minus(a))
     normal = across.times(1.0 / across.length())
     height = from.dot(normal)
     if height * opposite.dot(normal) < 0.0 { is_inside = false }
-    if normal.cross(a).dot(from) > 0.0 and b.cross(normal).dot(from) > 0.0 {
+
+    // At a right angle to a short side, rounding can make its farthest point look like its nearest.
+    is_near_half = from.dot(a.plus(b)) > 0.0
+    if is_near_half and normal.cross(a).dot(from) > 0.0 and b.cross(normal).dot(from) > 0.0 {
       nearest = min(nearest, height.abs().atan2(normal.cross(from).length()))
     }
   }

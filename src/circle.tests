@@ -1,0 +1,77 @@
+import ./cell { Cell, Level }
+import ./helpers { Disk, Path, Place, all_cells, angle_to_cell, named }
+
+test "a radius below zero, or not a number, is refused" {
+  expect Circle(Point(0.0, 0.0), each(-1e-9, -F64.infinity(), F64.nan())) fails InvalidRadius { .. }
+}
+
+test "a circle contains the points within its radius" {
+  circle = Circle(Point(0.0, 180.0), 112_000.0)
+  expect circle.contains(Point(0.0, -179.0)) and not circle.contains(Point(0.0, 178.9))
+  expect Circle(circle.center, 0.0).contains(circle.center)
+}
+
+fn overlap_of(circle: Circle, cell: Cell) -> Overlap {
+  circle.cap().mirrored(cell.face()).overlap(cell.triangle())
+}
+
+test "a circle that reaches the far side has every cell inside it" {
+  circle = Circle(Point(each(0.0, 10.0), 0.0), each(pi * earth_radius, 1e300, F64.infinity()))
+  expect all_cells(1).all(cell => overlap_of(circle, cell) == :inside)
+}
+
+test "a circle can overlap a cell without holding a corner" {
+  expect overlap_of(Circle(Point(30.0, 45.0), 1.0), named("0/")) == :partly
+  expect overlap_of(Circle(Point(-1.0, 45.0), 112_000.0), named("0/")) == :partly
+  expect overlap_of(Circle(Point(-1.0, 45.0), 111_000.0), named("0/")) == :outside
+}
+
+test "a circle can hold all three corners and not the middle" {
+  expect overlap_of(Circle(Point(-30.0, -135.0), 19_000_000.0), named("0/")) == :partly
+}
+
+// At a right angle, adding 1e-14 to a sine adds 1.5e-7 to its angle. So a circle that's about half
+// the globe may take in cells that are up to a meter away.
+fn tolerance(angle: F64) -> F64 {
+  if (angle - pi / 2.0).abs() < 0.01 { 1.5e-7 } else { 1e-12 }
+}
+
+fn check_overlap(circle: Circle, cell: Cell) {
+  (center, angle) = (circle.center.direction(), circle.radius / earth_radius)
+  nearest = angle_to_cell(center, cell)
+  farthest = pi - angle_to_cell(center.times(-1.0), cell)
+  match overlap_of(circle, cell) {
+    :outside => expect nearest > angle + margin / 2.0
+    :partly => expect nearest < angle + tolerance(angle) and farthest > angle - tolerance(angle)
+    :inside => expect farthest < angle + tolerance(angle)
+  }
+}
+
+test "an overlap agrees with the cell's nearest and farthest points" (disk: Disk) {
+  for cell in all_cells(0) + all_cells(1) { check_overlap(disk.circle(), cell) }
+}
+
+test "a circle that only just reaches a cell overlaps it" (place: Place, path: Path, level: Level) {
+  center = place.point()
+  nearby = Cell.at(center, level).neighbor(:x).neighbor(:y)
+  for cell in [path.cell(), nearby] {
+    reach = angle_to_cell(center.direction(), cell) * earth_radius
+    expect overlap_of(Circle(center, reach), cell) != :outside
+    check_overlap(Circle(center, reach * 0.999), cell)
+  }
+}
+
+test "the margin isn't rounded away when a circle is nearly half the globe" {
+  for step in 1..=40 {
+    center = Point(1e-5, -90.0 + F64(step) * 1e-6)
+    reach = angle_to_cell(center.direction(), named("0/")) * earth_radius
+    expect overlap_of(Circle(center, reach), named("0/")) == :partly
+  }
+}
+
+test "a small cell just past a right angle is reached at its corner" {
+  (center, cell) = (Point(45.0 / F64(1 << 31), 135.0), named("2/" + "3".repeat(24) + "00000"))
+  reach = center.distance_to(cell.corners()[0])
+  expect (angle_to_cell(center.direction(), cell) * earth_radius - reach).abs() < 1e-7
+  expect overlap_of(Circle(center, reach), cell) == :partly
+}
