@@ -44,15 +44,42 @@ internal fn Point.toward(direction: Vector) -> Point {
 // gets an exact 0. That gives a pole one direction at every longitude, and 180 the same as -180.
 internal fn Point.direction(self) -> Vector {
   east = @longitude.abs()
-  from_axis = sine(90.0 - @latitude.abs())
-  Vector {
-    x: from_axis * sine(90.0 - east),
-    y: from_axis * sine(min(east, 180.0 - east).copysign(@longitude)),
-    z: sine(@latitude),
-  }
+  [cos_latitude, sin_latitude, cos_longitude, sin_longitude] = sines([
+    90.0 - @latitude.abs(),
+    @latitude,
+    90.0 - east,
+    min(east, 180.0 - east).copysign(@longitude),
+  ])
+  Vector { x: cos_latitude * cos_longitude, y: cos_latitude * sin_longitude, z: sin_latitude }
 }
 
-fn sine(degrees: F64) -> F64 { degrees.to_radians().sin() }
+// The Taylor series of sin(x) / x, from x^20 down. Up to a right angle, the next term is below
+// 1e-18.
+const sine_series = [
+  1.0 / 51_090_942_171_709_440_000.0,
+  -1.0 / 121_645_100_408_832_000.0,
+  1.0 / 355_687_428_096_000.0,
+  -1.0 / 1_307_674_368_000.0,
+  1.0 / 6_227_020_800.0,
+  -1.0 / 39_916_800.0,
+  1.0 / 362_880.0,
+  -1.0 / 5040.0,
+  1.0 / 120.0,
+  -1.0 / 6.0,
+]
+
+// The sines of four angles from -90 to 90 degrees. Unlike `sin`, this has no branches, and works
+// on all four at once.
+inline fn sines(degrees: [F64; 4]) -> [F64; 4] {
+  var x = [0.0; 4], sum = [0.0; 4]
+  for k in 0..4 { x[k] = degrees[k].to_radians() }
+  for i in 0..10 {
+    for k in 0..4 { sum[k] = (sum[k] + sine_series[i]) * (x[k] * x[k]) }
+  }
+
+  for k in 0..4 { x[k] += x[k] * sum[k] }
+  x
+}
 
 // The shortest distance over the surface, in meters.
 pub fn Point.distance_to(self, other: Point) -> F64 {
