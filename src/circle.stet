@@ -1,5 +1,6 @@
 // Circles on the globe, and how they overlap cells.
 
+import arrays
 import math { pi }
 import ./cell { Face }
 import ./grid { Triangle }
@@ -56,51 +57,63 @@ internal fn Cap.mirrored(self, face: Face) -> Cap {
   Cap { ..self, center: grid.mirrored(@center, face) }
 }
 
-internal fn Cap.overlap(self, triangle: Triangle) -> Overlap {
-  match @overlap_of_shape(triangle) {
-    :outside => if @is_hole { :inside } else { :outside }
-    :partly => :partly
-    :inside => if @is_hole { :outside } else { :inside }
+internal fn Cap.overlap(self, triangle: Triangle) -> Overlap { @overlap_from(@contact(triangle)) }
+
+// The overlaps of a triangle's four children, which are worked out side by side.
+internal simd fn Cap.child_overlaps(self, parent: Triangle) -> [Overlap; 4] {
+  children = parent.children()
+  var xs = [0.0; 4], ys = [0.0; 4], zs = [0.0; 4], sizes = [0.0; 4], contacts = [0; 4]
+  for k in 0..4 {
+    (xs[k], ys[k], zs[k]) = (children[k].sides.x, children[k].sides.y, children[k].sides.z)
+    sizes[k] = children[k].size
   }
+
+  for k in 0..4 {
+    contacts[k] =
+      @contact(Triangle { sides: Vector { x: xs[k], y: ys[k], z: zs[k] }, size: sizes[k] })
+  }
+
+  arrays.map(contacts, contact => @overlap_from(contact))
 }
 
-// The overlap with the convex shape, whether that's the circle or its hole.
-fn Cap.overlap_of_shape(self, triangle: Triangle) -> Overlap {
-  if @chord == 0.0 { return :outside }  // A circle of the whole globe leaves no hole.
+inline fn Cap.overlap_from(self, contact: Int) -> Overlap {
+  overlaps: [Overlap; 3] = [:outside, :partly, :inside]
+  overlaps[if @is_hole { 2 - contact } else { contact }]
+}
 
+// 0 if the convex shape misses the triangle, 2 if it holds it, and otherwise 1. It has no branches,
+// so that it can be vectorized.
+inline fn Cap.contact(self, triangle: Triangle) -> Int {
+  [a, b, c] = triangle.corners()
   x = @position(@center.x, triangle.sides.x, triangle.size)
   y = @position(@center.y, triangle.sides.y, triangle.size)
   z = @position(@center.z, triangle.sides.z, triangle.size)
-  if x.is_out_of_reach | y.is_out_of_reach | z.is_out_of_reach { return :outside }
+  (holds_a, holds_b, holds_c) = (@holds(a), @holds(b), @holds(c))
 
-  [a, b, c] = triangle.corners()
-  corners_held = Int(@holds(a)) + Int(@holds(b)) + Int(@holds(c))
-  if corners_held == 3 { return :inside }
-  if corners_held > 0 or not (x.is_beyond | y.is_beyond | z.is_beyond) { return :partly }
-
-  // All that's left is for the cap to bulge in through a side, between its corners.
-  bulges_in = (x.is_beyond and @is_abreast(b, c))
-    or (y.is_beyond and @is_abreast(c, a))
-    or (z.is_beyond and @is_abreast(a, b))
-  if bulges_in { :partly } else { :outside }
+  // A cap that has no corner, and whose center is outside, can still bulge in through a side. A
+  // circle of the whole globe has a hole of no size, which touches nothing.
+  is_center_outside = x.is_beyond | y.is_beyond | z.is_beyond
+  bulges_in = (x.is_near & @is_abreast(b, c))
+    | (y.is_near & @is_abreast(c, a))
+    | (z.is_near & @is_abreast(a, b))
+  touches = holds_a | holds_b | holds_c | bulges_in | (not is_center_outside)
+  if holds_a & holds_b & holds_c { 2 } else if touches & (@chord > 0.0) { 1 } else { 0 }
 }
 
-// Says whether the cap's center is on the far side of a triangle's side, and whether all of it is.
-type Position { is_beyond: Bool, is_out_of_reach: Bool }
+// `is_beyond` says that the cap's center is outside one side of a triangle, and `is_near` that the
+// cap reaches that side's great circle from there.
+type Position { is_beyond: Bool, is_near: Bool }
 
 // The side x = t is in the plane x - t(x + y + z) = 0, whose normal is (1 - t, -t, -t).
-fn Cap.position(self, coordinate: F64, side: F64, size: F64) -> Position {
+inline fn Cap.position(self, coordinate: F64, side: F64, size: F64) -> Position {
   height = coordinate - side * (@center.x + @center.y + @center.z)
   normal_squared = (1.0 - side) * (1.0 - side) + 2.0 * side * side
   is_beyond = height * size < 0.0
-  Position {
-    is_beyond,
-    is_out_of_reach: is_beyond & (height * height > @sine * @sine * normal_squared),
-  }
+  Position { is_beyond, is_near: is_beyond & (height * height <= @sine * @sine * normal_squared) }
 }
 
 // This compares chords, since the cosine of any angle below 1e-8 rounds to 1.
-fn Cap.holds(self, corner: Vector) -> Bool {
+inline fn Cap.holds(self, corner: Vector) -> Bool {
   gap = corner.times(1.0 / corner.length()).minus(@center)
   gap.dot(gap) <= @chord * @chord
 }
@@ -108,11 +121,11 @@ fn Cap.holds(self, corner: Vector) -> Bool {
 // Says whether, on the great circle through `from` and `to`, the point nearest to the cap's center
 // is between them. It is if a walk from one to the other first nears the center, and then leaves
 // it.
-fn Cap.is_abreast(self, from: Vector, to: Vector) -> Bool {
+inline fn Cap.is_abreast(self, from: Vector, to: Vector) -> Bool {
   step = to.minus(from)
-  @approach(from, step) > 0.0 and @approach(to, step) < 0.0
+  (@approach(from, step) > 0.0) & (@approach(to, step) < 0.0)
 }
 
-fn Cap.approach(self, at: Vector, step: Vector) -> F64 {
+inline fn Cap.approach(self, at: Vector, step: Vector) -> F64 {
   step.dot(@center) * at.dot(at) - step.dot(at) * at.dot(@center)
 }

@@ -75,3 +75,14 @@ test "a small cell just past a right angle is reached at its corner" {
   expect (angle_to_cell(center.direction(), cell) * earth_radius - reach).abs() < 1e-7
   expect overlap_of(Circle(center, reach), cell) == :partly
 }
+
+test "children get the same overlaps together as one at a time" (disk: Disk, level: Level) {
+  circle = disk.circle()
+  parent = Cell.at(circle.center, level).neighbor(:z)
+  children = parent.children() else return
+  together = circle.cap().mirrored(parent.face()).child_overlaps(parent.triangle())
+  for digit, child in children {
+    expect parent.triangle().children()[digit] == child.triangle()
+    expect together[digit] == overlap_of(circle, child)
+  }
+}

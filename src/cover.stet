@@ -70,7 +70,7 @@ fn Search.add(edit self, start: Cell, overlap: Overlap) {
   var current = start, current_overlap = overlap
   while current_overlap == :partly and current.level() < @finest_level {
     children = current.children() else panic("only a leaf has no children")
-    overlaps = arrays.map(children, child => @caps[current.face()].overlap(child.triangle()))
+    overlaps = @caps[current.face()].child_overlaps(current.triangle())
     touched = overlaps.count(each => each != :outside)
     if touched > 1 {
       @candidates.push(candidate(current, overlaps), gains_more)

@@ -19,6 +19,18 @@ pub fn Triangle.corners(self) -> [Vector; 3] {
   ]
 }
 
+// The children, in order of digit.
+pub inline fn Triangle.children(self) -> [Triangle; 4] {
+  half = @size * 0.5
+  middle = Vector { x: @sides.x + half, y: @sides.y + half, z: @sides.z + half }
+  [
+    Triangle { sides: middle, size: -half },
+    Triangle { sides: Vector { ..@sides, x: middle.x }, size: half },
+    Triangle { sides: Vector { ..@sides, y: middle.y }, size: half },
+    Triangle { sides: Vector { ..@sides, z: middle.z }, size: half },
+  ]
+}
+
 // The area on a sphere of radius 1, by the formula of Van Oosterom and Strackee.
 pub fn Triangle.area(self) -> F64 {
   [a, b, c] = @corners()
