@@ -24,6 +24,9 @@ pub BudgetTooSmall is Shown {
 // `finest_level`.
 pub fn cover(circle: Circle, budget: Int, finest_level: Level = cell.max_level) -> Covering
     fails BudgetTooSmall {
+  claim if succeeds { result.cells.size <= budget }
+  claim if budget >= 8 { succeeds }
+
   cap = circle.cap()
   var search = Search {
     caps: arrays.map([0, 1, 2, 3, 4, 5, 6, 7], face => cap.mirrored(face)),
@@ -31,14 +34,23 @@ pub fn cover(circle: Circle, budget: Int, finest_level: Level = cell.max_level) 
   }
 
   for face in 0..8 {
+    invariant search.size() <= face
+
     whole = Cell.from_face(face)
     search.add(whole, search.caps[face].overlap(whole.triangle()))
   }
 
   if search.size() > budget { fail BudgetTooSmall { needed: search.size() } }
 
-  while search.candidates.peek() is some(best) and best.cost <= budget - search.size() {
-    search.split_best()
+  while search.candidates.pop(gains_more) is some(best) {
+    invariant search.size() <= budget
+
+    if best.touched() > budget - search.size() {
+      search.settled.push(best.cell)
+      break
+    }
+
+    search.split(best)
   }
 
   search.finish()
@@ -52,21 +64,26 @@ type Search {
   candidates: Heap<Candidate> = Heap(),
 }
 
-// A cell on the circle's edge. Splitting it would add `cost` cells to the covering.
-type Candidate { cell: Cell, children: [Overlap; 4], cost: Int, gain: F64 }
+// A cell on the circle's edge, and how each of its children overlaps the circle.
+type Candidate { cell: Cell, children: [Overlap; 4], gain: F64 }
+
+fn Candidate.touched(self) -> Int { @children.count(each => each != :outside) }
 
 fn gains_more(a: Candidate, b: Candidate) -> Bool { a.gain > b.gain }
 
 fn Search.size(self) -> Int { @settled.size + @candidates.size }
 
-fn Search.split_best(edit self) {
-  best = @candidates.pop(gains_more) else return
-  children = best.cell.children() else panic("a leaf is never a candidate")
-  for digit, child in children { @add(child, best.children[digit]) }
+fn Search.split(edit self, parent: Candidate) {
+  claim @size() <= (old self).size() + parent.touched()
+
+  children = parent.cell.children() else panic("a leaf is never a candidate")
+  for digit, child in children { @add(child, parent.children[digit]) }
 }
 
 // Adds at most one cell, which holds all of the circle that's in `start`.
 fn Search.add(edit self, start: Cell, overlap: Overlap) {
+  claim @size() <= (old self).size() + Int(overlap != :outside)
+
   var current = start, current_overlap = overlap
   while current_overlap == :partly and current.level() < @finest_level {
     children = current.children() else panic("only a leaf has no children")
@@ -92,16 +109,13 @@ fn candidate(parent: Cell, children: [Overlap; 4]) -> Candidate {
   partly = children.count(each => each == :partly)
   cost = 3 - outside
   area = F64(parent.range_last() - parent.range_first())
-  Candidate {
-    cell: parent,
-    children,
-    cost,
-    gain: area * (F64(outside) + 0.1 * F64(partly)) / F64(cost),
-  }
+  Candidate { cell: parent, children, gain: area * (F64(outside) + 0.1 * F64(partly)) / F64(cost) }
 }
 
 fn Search.finish(take self) -> Covering {
+  claim result.cells.size <= (old self).size()
+
   var cells = take @settled
-  for left in @candidates.unordered() { cells.push(left.cell) }
+  cells.append(@candidates.unordered().map(left => left.cell))
   Covering(cells)
 }

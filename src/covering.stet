@@ -11,6 +11,8 @@ pub Covering is Equal
 
 // The region that some cells make up. They can be in any order, and can overlap or repeat.
 pub fn Covering.new(cells: [Cell]) -> Covering {
+  claim result.cells.size <= cells.size
+
   var sorted = copy cells
   sorted.sort_by_int(cell => Int.wrap(cell.number ^ (1 << 63)))
 
@@ -22,6 +24,8 @@ pub fn Covering.new(cells: [Cell]) -> Covering {
 // A cell's number is in the middle of its range, so it sorts after some of its descendants and
 // before the others.
 fn add_in_order(edit kept: List<Cell>, cell: Cell) {
+  claim kept.size <= old kept.size + 1
+
   if kept.last() is some(last) and last.contains(cell) { return }
   while kept.last() is some(last) and cell.contains(last) { _ = kept.pop() }
 
