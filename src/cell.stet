@@ -90,6 +90,12 @@ pub fn Cell.face(self) -> Face { Int(@number >> face_shift) }
 // 0 for a whole face, and 30 for a leaf.
 pub fn Cell.level(self) -> Level { max_level - @number.trailing_zeros() / 2 }
 
+pub fn Cell.is_leaf(self) -> Bool {
+  claim result == (@level() == max_level)
+
+  (@number & 1) == 1
+}
+
 // Returns none for a whole face.
 pub fn Cell.parent(self) -> Cell? {
   claim (result is none) == (@level() == 0)
@@ -130,10 +136,18 @@ pub fn Cell.children(self) -> [Cell; 4]? {
 
 // The lowest number of this cell's range. The range holds the cell and its descendants, and no
 // other cell.
-pub fn Cell.range_first(self) -> u64 { (@number & (@number - 1)) | 1 }
+pub fn Cell.range_first(self) -> u64 {
+  claim result <= @number and result % 2 == 1
+
+  (@number & (@number - 1)) | 1
+}
 
 // The highest number of this cell's range.
-pub fn Cell.range_last(self) -> u64 { @number | (@number - 1) }
+pub fn Cell.range_last(self) -> u64 {
+  claim result >= @number and result % 2 == 1
+
+  @number | (@number - 1)
+}
 
 // Says whether `other` is this cell or one of its descendants.
 pub fn Cell.contains(self, other: Cell) -> Bool {

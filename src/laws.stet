@@ -17,6 +17,12 @@ pub proof fn a_range_holds_just_the_descendants(cell: Cell, other: Cell) {
   claim cell.contains(other) == descends_from(other, cell)
 }
 
+pub proof fn ranges_are_nested(cell: Cell, other: Cell) {
+  require cell.contains(other)
+
+  claim cell.range_first() <= other.range_first() and other.range_last() <= cell.range_last()
+}
+
 pub proof fn children_divide_their_parent(cell: Cell) {
   claim if cell.children() is some([a, b, c, d]) {
     a.range_first() == cell.range_first()
