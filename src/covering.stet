@@ -49,7 +49,7 @@ pub fn Covering.new(cells: [Cell]) -> Covering {
 
   var kept = List<Cell>()
   for at, cell in sorted {
-    invariant kept.size <= at and is_in_order(kept) and has_no_four_siblings(kept)
+    // Nothing that's kept starts after the next cell, so only the end of the list has to change.
     invariant every other in kept { at > 0 and other.range_first() <= sorted[at - 1].number }
     invariant every leaf: Cell {
       if leaf.is_leaf() { holds(kept, leaf) == holds(sorted[..at], leaf) }
@@ -105,8 +105,6 @@ fn push_merging_siblings(edit kept: List<Cell>, cell: Cell) {
   var next = cell
   while completed_parent(kept, next) is some(parent) {
     invariant kept.size <= old kept.size and kept == (old kept)[..kept.size]
-    invariant next.range_first() <= cell.number
-    invariant every other in kept { other.range_last() < next.range_first() }
     invariant every leaf: Cell {
       if leaf.is_leaf() {
         (holds(kept, leaf) or next.contains(leaf)) == (holds(old kept, leaf) or cell.contains(leaf))

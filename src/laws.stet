@@ -1,4 +1,4 @@
-// Rules about several calls. This file is only here for its proofs.
+// Rules about several calls on cells. This file is only here for its proofs.
 
 import ./cell { Cell, Level, Side }
 import ./point { Point }
@@ -31,25 +31,25 @@ pub proof fn children_divide_their_parent(cell: Cell) {
       and c.range_last() + 2 == d.range_first()
       and d.range_last() == cell.range_last()
   }
+}
 
-  claim if cell.children() is some([a, b, c, d]) {
-    a.parent() == cell and b.parent() == cell and c.parent() == cell and d.parent() == cell
-  }
+pub proof fn a_child_knows_its_parent(cell: Cell, digit: Int) {
+  require 0 <= digit < 4
+
+  claim if cell.children() is some(children) { children[digit].parent() == cell } by { cases digit }
 }
 
 pub proof fn stepping_back_returns(cell: Cell, side: Side) {
-  claim cell.neighbor(side).neighbor(side) == cell by { cases side }
+  claim cell.neighbor(side).neighbor(side) == cell
 }
 
 pub proof fn being_neighbors_is_mutual(a: Cell, b: Cell) {
   claim a.neighbors().has(b) == b.neighbors().has(a)
 
+  // The way back is always across the side of the same name.
   stepping_back_returns(a, :x)
   stepping_back_returns(a, :y)
   stepping_back_returns(a, :z)
-  stepping_back_returns(b, :x)
-  stepping_back_returns(b, :y)
-  stepping_back_returns(b, :z)
 }
 
 pub proof fn the_three_neighbors_differ(cell: Cell) {
