@@ -15,3 +15,16 @@
 5. A covering never has more cells than my budget, and a tighter budget only makes it coarser.
 6. A covering is sorted, has no overlaps, and has a parent in place of any four siblings.
 7. A covering says that it contains a cell exactly when it holds all of that cell.
+
+## Other rules
+- People store cell numbers, so the layout, and the cell that a point gets, must not change.
+- A point on a boundary always gets the same cell. The equator goes to the northern faces,
+  longitudes 0 and 180 to the eastern hemisphere, and 90 and -90 to the faces that touch longitude 0.
+- A pole is one place at every longitude, and 180 is the same as -180.
+- Any finite longitude is accepted, so 350 means -10.
+- A circle includes its rim, so one that just touches a cell or a face has to cover some of it. One
+  of radius 0 is a point, and one that reaches the far side is the whole globe.
+- A covering may take in cells up to 0.6 micrometers from its circle, so that rounding can't lose a
+  point. For a circle of about half the globe, that grows to a meter.
+- `cover` may use fewer cells than its budget. Time and memory grow with the budget, which has no
+  upper limit.

@@ -28,5 +28,8 @@ pub const earth_radius = point.earth_radius
 // `finest_level`. A budget of 8 or more never fails.
 pub fn cover(circle: Circle, budget: Int, finest_level: Level = max_level) -> Covering
     fails BudgetTooSmall {
+  claim if succeeds { result.cells.size <= budget }
+  claim if budget >= 8 { succeeds }
+
   cover.cover(circle, budget, finest_level)
 }

@@ -67,3 +67,8 @@ test "children's areas add up to their parent's" (path: Path) {
   children = path.cell().children() else return
   expect (children.sum(child => child.area()) / path.cell().area()).is_near(1.0, 1e-13)
 }
+
+test "a point on a seam goes to the face where its coordinate is positive" {
+  faces = [0.0, 180.0, -180.0, 90.0, -90.0].map(longitude => Cell.at(Point(0.0, longitude)).face())
+  expect faces == [0, 1, 1, 0, 2]
+}
