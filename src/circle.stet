@@ -1,6 +1,5 @@
 // Circles on the globe, and how they overlap cells.
 
-import arrays
 import math { pi }
 import ./cell { Face }
 import ./grid { Triangle }
@@ -73,7 +72,9 @@ internal simd fn Cap.child_overlaps(self, parent: Triangle) -> [Overlap; 4] {
       @contact(Triangle { sides: Vector { x: xs[k], y: ys[k], z: zs[k] }, size: sizes[k] })
   }
 
-  arrays.map(contacts, contact => @overlap_from(contact))
+  var overlaps = [Overlap.outside; 4]
+  for k in 0..4 { overlaps[k] = @overlap_from(contacts[k]) }
+  overlaps
 }
 
 inline fn Cap.overlap_from(self, contact: Int) -> Overlap {

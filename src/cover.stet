@@ -5,7 +5,6 @@
 // circle. The budget has no say in the order of the splits, only in when they stop, so a covering
 // for a smaller budget contains the one for a larger.
 
-import arrays
 import ./cell { Cell, Level }
 import ./circle { Cap, Circle, Overlap }
 import ./covering { Covering }
@@ -28,14 +27,11 @@ pub fn cover(circle: Circle, budget: Int, finest_level: Level = cell.max_level) 
   claim if budget >= 8 { succeeds }
 
   cap = circle.cap()
-  var search = Search {
-    caps: arrays.map([0, 1, 2, 3, 4, 5, 6, 7], face => cap.mirrored(face)),
-    finest_level,
-  }
-
+  var search = Search { caps: [cap; 8], finest_level }
   for face in 0..8 {
     invariant search.size() <= face
 
+    search.caps[face] = cap.mirrored(face)
     whole = Cell.from_face(face)
     search.add(whole, search.caps[face].overlap(whole.triangle()))
   }
