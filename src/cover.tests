@@ -1,6 +1,7 @@
 import math { pi, tau }
 import random
-import ./helpers { Disk, Place, all_cells, angle_to_cell, named }
+import ./helpers { Disk, Place, all_cells, angle_to_cell, any_circle, named }
+import ./plain
 import ./point { Point, earth_radius }
 import ./vector { Vector }
 
@@ -124,4 +125,41 @@ test "a budget is spent well" {
   expect mean_excess(8) < 2.3
   expect mean_excess(20) < 1.5
   expect mean_excess(100) < 1.11
+}
+
+fn expect_plain_answer(circle: Circle, budget: Int, finest: Level = cell.max_level) {
+  covering = cover(circle, budget, finest) catch _ {
+    expect plain.cover(circle, budget, finest) is none
+    return
+  }
+
+  expect plain.cover(circle, budget, finest) is some(cells) and covering == Covering(cells)
+}
+
+test "a covering is the plain search's, near seams and poles" (
+  disk: Disk,
+  budget: u8,
+  finest: Level,
+) {
+  expect_plain_answer(disk.circle(), budget % 50)
+  expect_plain_answer(disk.circle(), budget, finest)
+}
+
+test "a covering is the plain search's, for a circle of any size" (seed: u32) {
+  var rng = random.new(seed)
+  for budget in [1, 3, 8, 8, 20, 20, rng.between(8, 200)] {
+    expect_plain_answer(any_circle(edit rng), budget)
+  }
+}
+
+// The plain search shares its geometry with the real one, so this notices a change to both.
+test "coverings are the same as in the first version" {
+  var rng = random.new(1), checksum: u64 = 0
+  for i in 0..600 {
+    for each in cover(any_circle(edit rng), [8, 20, 200][i % 3]).cells {
+      checksum = checksum.rotate_left(7) +% each.number
+    }
+  }
+
+  expect checksum == 8_851_518_873_508_732_241
 }

@@ -1,6 +1,7 @@
 import math { pi }
+import random
 import ./cell { Cell, Level, Side }
-import ./helpers { Path, Place, all_cells, angle_to_cell, named, plain_corners }
+import ./helpers { Path, Place, all_cells, angle_to_cell, any_point, named, plain_corners }
 import ./point { Point, earth_radius }
 
 // This is about 13 nanometers on the ground.
@@ -71,4 +72,16 @@ test "children's areas add up to their parent's" (path: Path) {
 test "a point on a seam goes to the face where its coordinate is positive" {
   faces = [0.0, 180.0, -180.0, 90.0, -90.0].map(longitude => Cell.at(Point(0.0, longitude)).face())
   expect faces == [0, 1, 1, 0, 2]
+}
+
+// People store these numbers. Corners are on boundaries, where any change in rounding would show.
+test "points get the same cells as in the first version" {
+  var rng = random.new(1), checksum: u64 = 0
+  for _ in 0..2000 {
+    leaf = Cell.at(any_point(edit rng))
+    checksum = checksum.rotate_left(7) +% leaf.number
+    for corner in leaf.corners() { checksum = checksum.rotate_left(7) +% Cell.at(corner).number }
+  }
+
+  expect checksum == 3_667_277_717_117_715_047
 }

@@ -1,6 +1,7 @@
 // Ways to make cells, points and circles for tests, and a plain model of where the cells are.
 
 import math { pi }
+import random
 import ./cell { Cell, Face, Level }
 import ./circle { Circle }
 import ./point { Point, earth_radius }
@@ -59,6 +60,17 @@ pub data Disk { center: Place, radius: Angle }
 
 pub fn Disk.circle(self) -> Circle {
   Circle(@center.point(), (@radius.degrees() + 90.0) / 180.0 * pi * earth_radius)
+}
+
+// A point that's as likely to be in one place as in another.
+pub fn any_point(edit rng: random.Rng) -> Point {
+  Point((2.0 * rng.float() - 1.0).asin().to_degrees(), 360.0 * rng.float())
+}
+
+// A circle whose radius is from a millimeter to more than the globe, and as likely to be of one
+// order of magnitude as of another.
+pub fn any_circle(edit rng: random.Rng) -> Circle {
+  Circle(any_point(edit rng), 10.0.pow(10.5 * rng.float() - 3.0))
 }
 
 // A cell's corners on the octahedron, found by halving its face's sides once for each digit.
