@@ -30,7 +30,70 @@ pub fn Circle.new(center: Point, radius: F64) -> Circle fails InvalidRadius {
   Circle { center, radius }
 }
 
-pub fn Circle.contains(self, point: Point) -> Bool { @center.distance_to(point) <= @radius }
+// An estimate of a squared angle only decides a test if it's clear of the limit by this share of
+// it, plus this many square radians. The first is twice what rough sines can be off by, and the
+// second allows for the rounding in `distance_to`.
+const relative_doubt = 1e-4
+const absolute_doubt = 1e-23
+
+const radians_per_degree = pi / 180.0
+
+// Says whether `center.distance_to(point) <= radius`.
+//
+// On a map of latitude against longitude, a small circle lies between two ellipses, which settle
+// nearly every point. They depend only on the circle, so a caller's loop works them out once.
+pub inline fn Circle.contains(self, point: Point) -> Bool {
+  angle = @radius * (1.0 / earth_radius)
+  square = angle * angle
+  inner = square * (1.0 - relative_doubt - square * (1.0 / 12.0)) - absolute_doubt
+  outer = square * (1.0 + relative_doubt) + absolute_doubt
+
+  // The haversine formula weighs longitude by both latitudes' cosines. Within the circle, the
+  // point's cosine differs from the center's by at most `angle`.
+  cosine = rough_sine((90.0 - @center.latitude.abs()) * radians_per_degree)
+  most_weight = cosine * (cosine + angle)
+  least_weight = cosine * (cosine * (1.0 - relative_doubt) - angle) - 0.25 * square
+
+  north = point.latitude - @center.latitude
+  east = point.longitude - @center.longitude
+  to_square_degrees = 1.0 / (radians_per_degree * radians_per_degree)
+  if north * north + most_weight * (east * east) < inner * to_square_degrees { return true }
+
+  shorter = min(east.abs(), 360.0 - east.abs())
+  if north * north + least_weight * (shorter * shorter) > outer * to_square_degrees { return false }
+
+  @contains_by_haversine(point)
+}
+
+// This works for a circle of any size, and only measures a point that's very near the rim.
+fn Circle.contains_by_haversine(self, point: Point) -> Bool {
+  east = (point.longitude - @center.longitude).abs()
+  degrees = [
+    point.latitude - @center.latitude,
+    min(east, 360.0 - east),
+    180.0 - (point.latitude + @center.latitude).abs(),
+    min(@radius * (1.0 / radians_per_degree / earth_radius), 180.0),
+  ]
+
+  var squares = [0.0; 4]
+  for k in 0..4 {
+    sine = rough_sine(degrees[k] * (radians_per_degree / 2.0))
+    squares[k] = sine * sine
+  }
+
+  [north, along, middle_weight, limit] = squares
+  distance = north + (middle_weight - north) * along
+  if (distance - limit).abs() > limit * relative_doubt + absolute_doubt { return distance < limit }
+
+  @center.distance_to(point) <= @radius
+}
+
+// The sine of up to a right angle either way, to within 4e-6 of its size.
+inline fn rough_sine(radians: F64) -> F64 {
+  square = radians * radians
+  high_terms = (square * (1.0 / 362_880.0) - 1.0 / 5040.0) * square + 1.0 / 120.0
+  ((high_terms * square - 1.0 / 6.0) * square + 1.0) * radians
+}
 
 // How much of a cell is in a circle.
 internal type Overlap = outside | partly | inside

@@ -1,5 +1,7 @@
+import random
 import ./cell { Cell, Level }
-import ./helpers { Disk, Path, Place, all_cells, angle_to_cell, named }
+import ./helpers { Disk, Path, Place, all_cells, angle_to_cell, any_circle, named, point_from }
+import ./plain
 
 test "a radius below zero, or not a number, is refused" {
   expect Circle(Point(0.0, 0.0), each(-1e-9, -F64.infinity(), F64.nan())) fails InvalidRadius { .. }
@@ -9,6 +11,36 @@ test "a circle contains the points within its radius" {
   circle = Circle(Point(0.0, 180.0), 112_000.0)
   expect circle.contains(Point(0.0, -179.0)) and not circle.contains(Point(0.0, 178.9))
   expect Circle(circle.center, 0.0).contains(circle.center)
+}
+
+// Tries points on both sides of the rim, from the center and twice the radius to a rounding error.
+fn expect_plain_answers_near_rim(circle: Circle, edit rng: random.Rng) {
+  for _ in 0..100 {
+    miss = (2.0 * rng.float() - 1.0) / F64(10.pow(rng.between(0, 16)))
+    angle = circle.radius / earth_radius * (1.0 + miss)
+    point = point_from(circle.center, angle, 2.0 * pi * rng.float())
+    expect circle.contains(point) == plain.contains(circle, point)
+  }
+}
+
+test "a circle contains just the points whose distance says so" (disk: Disk, seed: u32) {
+  var rng = random.new(seed)
+  expect_plain_answers_near_rim(disk.circle(), edit rng)
+  expect_plain_answers_near_rim(any_circle(edit rng), edit rng)
+}
+
+test "a circle's rim is exactly at its radius" (a: Place, b: Place) {
+  distance = a.point().distance_to(b.point())
+  expect Circle(a.point(), distance).contains(b.point())
+  expect Circle(a.point(), distance.nextafter(0.0)).contains(b.point()) == (distance == 0.0)
+  expect Circle(a.point(), each(pi * earth_radius, 1e300, F64.infinity())).contains(b.point())
+}
+
+test "a rough sine is as near as `contains` needs" {
+  for step in 1..=900 {
+    radians = (F64(step) / 10.0).to_radians()
+    expect (rough_sine(radians) / radians.sin() - 1.0).abs() < 4e-6
+  }
 }
 
 fn overlap_of(circle: Circle, cell: Cell) -> Overlap {

@@ -1,26 +1,10 @@
 import math { pi, tau }
 import random
-import ./helpers { Disk, Place, all_cells, angle_to_cell, any_circle, named }
+import ./helpers { Disk, Place, all_cells, angle_to_cell, any_circle, named, point_from }
 import ./plain
 import ./point { Point, earth_radius }
-import ./vector { Vector }
 
 type Budget = Int where 8 <= it <= 100
-
-// The point that's `angle` radians from `center`, on a bearing from some fixed direction.
-fn point_from(center: Point, angle: F64, bearing: F64) -> Point {
-  up = center.direction()
-  side = up.cross(
-    if up.z.abs() < 0.5 {
-      Vector { x: 0.0, y: 0.0, z: 1.0 }
-    } else {
-      Vector { x: 1.0, y: 0.0, z: 0.0 }
-    }
-  )
-  across = side.times(1.0 / side.length())
-  heading = across.times(bearing.cos()).plus(up.cross(across).times(bearing.sin()))
-  Point.toward(up.times(angle.cos()).plus(heading.times(angle.sin())))
-}
 
 // This walks all that the covering leaves out, so unlike a sample of points it can't miss a sliver.
 fn expect_nothing_left_out(circle: Circle, covering: Covering) {

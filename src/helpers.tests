@@ -73,6 +73,21 @@ pub fn any_circle(edit rng: random.Rng) -> Circle {
   Circle(any_point(edit rng), 10.0.pow(10.5 * rng.float() - 3.0))
 }
 
+// The point that's `angle` radians from `center`, on a bearing from some fixed direction.
+pub fn point_from(center: Point, angle: F64, bearing: F64) -> Point {
+  up = center.direction()
+  side = up.cross(
+    if up.z.abs() < 0.5 {
+      Vector { x: 0.0, y: 0.0, z: 1.0 }
+    } else {
+      Vector { x: 1.0, y: 0.0, z: 0.0 }
+    }
+  )
+  across = side.times(1.0 / side.length())
+  heading = across.times(bearing.cos()).plus(up.cross(across).times(bearing.sin()))
+  Point.toward(up.times(angle.cos()).plus(heading.times(angle.sin())))
+}
+
 // A cell's corners on the octahedron, found by halving its face's sides once for each digit.
 pub fn plain_corners(cell: Cell) -> [Vector; 3] {
   name = "{cell}"
