@@ -134,6 +134,14 @@ pub fn Cell.children(self) -> [Cell; 4]? {
   ]
 }
 
+// One child of a cell that isn't a leaf.
+internal inline fn Cell.child(self, digit: Int) -> Cell {
+  require 0 <= digit < 4, not @is_leaf()
+
+  step = @marker() >> 2
+  Cell { number: @number -% 3 *% step +% 2 *% u64(digit) *% step }
+}
+
 // The lowest number of this cell's range. The range holds the cell and its descendants, and no
 // other cell.
 pub fn Cell.range_first(self) -> u64 {

@@ -98,12 +98,20 @@ inline fn rough_sine(radians: F64) -> F64 {
 // How much of a cell is in a circle.
 internal type Overlap = outside | partly | inside
 
+// The overlaps of a cell's four children, with a bit for each digit. A child that's touched, and
+// not just partly, is inside.
+internal data Overlaps { touched: Digits, partly: Digits }
+internal type Digits = u8 where it < 16
+
+// The radius that cells are tested against, in radians.
+internal fn Circle.angle(self) -> F64 { @radius / earth_radius + margin }
+
 // A circle, made ready for testing cells. The tests need a convex shape, so a circle that's over
 // half the globe is kept as the hole that it leaves. `sine` and `chord` measure the radius.
 internal type Cap { center: Vector, sine: F64, chord: F64, is_hole: Bool }
 
 internal fn Circle.cap(self) -> Cap {
-  angle = @radius / earth_radius + margin
+  angle = @angle()
   is_hole = angle > pi / 2.0
   radius = if is_hole { max(pi - angle, 0.0) } else { angle }
   Cap {
@@ -119,10 +127,14 @@ internal fn Cap.mirrored(self, face: Face) -> Cap {
   Cap { ..self, center: grid.mirrored(@center, face) }
 }
 
-internal fn Cap.overlap(self, triangle: Triangle) -> Overlap { @overlap_from(@contact(triangle)) }
+internal fn Cap.overlap(self, triangle: Triangle) -> Overlap {
+  overlaps: [Overlap; 3] = [:outside, :partly, :inside]
+  contact = @contact(triangle)
+  overlaps[if @is_hole { 2 - contact } else { contact }]
+}
 
 // The overlaps of a triangle's four children, which are worked out side by side.
-internal simd fn Cap.child_overlaps(self, parent: Triangle) -> [Overlap; 4] {
+internal simd fn Cap.child_overlaps(self, parent: Triangle) -> Overlaps {
   children = parent.children()
   var xs = [0.0; 4], ys = [0.0; 4], zs = [0.0; 4], sizes = [0.0; 4], contacts = [0; 4]
   for k in 0..4 {
@@ -135,14 +147,17 @@ internal simd fn Cap.child_overlaps(self, parent: Triangle) -> [Overlap; 4] {
       @contact(Triangle { sides: Vector { x: xs[k], y: ys[k], z: zs[k] }, size: sizes[k] })
   }
 
-  var overlaps = [Overlap.outside; 4]
-  for k in 0..4 { overlaps[k] = @overlap_from(contacts[k]) }
-  overlaps
-}
+  outside = if @is_hole { 2 } else { 0 }
+  var touched: u8 = 0, partly: u8 = 0
+  for k in 0..4 {
+    touched |= if contacts[k] != outside { u8(1) << k } else { 0 }
+  }
 
-inline fn Cap.overlap_from(self, contact: Int) -> Overlap {
-  overlaps: [Overlap; 3] = [:outside, :partly, :inside]
-  overlaps[if @is_hole { 2 - contact } else { contact }]
+  for k in 0..4 {
+    partly |= if contacts[k] == 1 { u8(1) << k } else { 0 }
+  }
+
+  Overlaps { touched, partly }
 }
 
 // 0 if the convex shape misses the triangle, 2 if it holds it, and otherwise 1. It has no branches,

@@ -115,6 +115,7 @@ test "children get the same overlaps together as one at a time" (disk: Disk, lev
   together = circle.cap().mirrored(parent.face()).child_overlaps(parent.triangle())
   for digit, child in children {
     expect parent.triangle().children()[digit] == child.triangle()
-    expect together[digit] == overlap_of(circle, child)
+    expect ((together.touched >> digit) & 1) == u8(overlap_of(circle, child) != :outside)
+    expect ((together.partly >> digit) & 1) == u8(overlap_of(circle, child) == :partly)
   }
 }

@@ -5,9 +5,11 @@
 // circle. The budget has no say in the order of the splits, only in when they stop, so a covering
 // for a smaller budget contains the one for a larger.
 
-import ./cell { Cell, Level }
-import ./circle { Cap, Circle, Overlap }
+import ./cell { Cell, Level, max_level }
+import ./circle { Circle, Overlaps }
 import ./covering { Covering }
+import ./ellipse { Depths, Grandchildren }
+import ./outline { Outline, Piece }
 
 // A cell lies in one face, so a circle needs a cell for each face that it touches. `needed` is the
 // smallest budget that will do, and is never more than 8.
@@ -21,27 +23,26 @@ pub BudgetTooSmall is Shown {
 
 // Returns at most `budget` cells that together hold the whole circle. None is finer than
 // `finest_level`.
-pub fn cover(circle: Circle, budget: Int, finest_level: Level = cell.max_level) -> Covering
+pub simd fn cover(circle: Circle, budget: Int, finest_level: Level = max_level) -> Covering
     fails BudgetTooSmall {
-  claim if succeeds { result.cells.size <= budget }
-  claim if budget >= 8 { succeeds }
+  tested claim if succeeds { result.cells.size <= budget }
+  tested claim if budget >= 8 { succeeds }
 
-  cap = circle.cap()
-  var search = Search { caps: [cap; 8], finest_level }
-  for face in 0..8 {
-    invariant search.size() <= face
-
-    search.caps[face] = cap.mirrored(face)
-    whole = Cell.from_face(face)
-    search.add(whole, search.caps[face].overlap(whole.triangle()))
+  var search = Search { outline: Outline(circle), finest_level }
+  search.settled.reserve(32)
+  search.queue.reserve(32)
+  search.candidates.reserve(48)
+  if search.outline.visit_enclosing_cell(finest_level) is some(start) {
+    search.add(search.outline.piece(start))
+  } else {
+    search.add_faces()
   }
 
   if search.size() > budget { fail BudgetTooSmall { needed: search.size() } }
 
-  while search.candidates.pop(gains_more) is some(best) {
-    invariant search.size() <= budget
-
-    if best.touched() > budget - search.size() {
+  while search.queue.pop(gains_more) is some(entry) {
+    best = search.candidates[entry & position_bits]
+    if best.children.touched.count_ones() > budget - search.size() {
       search.settled.push(best.cell)
       break
     }
@@ -52,66 +53,107 @@ pub fn cover(circle: Circle, budget: Int, finest_level: Level = cell.max_level) 
   search.finish()
 }
 
-// Together, `settled` and `candidates` always cover the circle.
+// Together, `settled` and the candidates that are in `queue` always cover the circle.
 type Search {
-  caps: [Cap; 8],
+  outline: Outline,
   finest_level: Level,
   settled: List<Cell> = [],
-  candidates: Heap<Candidate> = Heap(),
+  candidates: List<Candidate> = [],
+
+  // Each entry is a candidate's rank, and then its position.
+  queue: Heap<u64> = Heap(),
 }
 
-// A cell on the circle's edge, and how each of its children overlaps the circle.
-type Candidate { cell: Cell, children: [Overlap; 4], gain: F64 }
+const rank_shift = 48
+const position_bits: u64 = (1 << rank_shift) - 1
 
-fn Candidate.touched(self) -> Int { @children.count(each => each != :outside) }
+// A cell on the circle's edge, and how its children and theirs overlap the circle.
+type Candidate { cell: Cell, depths: Depths, children: Overlaps, grandchildren: Grandchildren }
 
-fn gains_more(a: Candidate, b: Candidate) -> Bool { a.gain > b.gain }
+fn gains_more(a: u64, b: u64) -> Bool { a > (b | position_bits) }
 
-fn Search.size(self) -> Int { @settled.size + @candidates.size }
+fn Search.size(self) -> Int { @settled.size + @queue.size }
 
-fn Search.split(edit self, parent: Candidate) {
-  claim @size() <= (old self).size() + parent.touched()
+simd fn Search.add_faces(edit self) {
+  for face, overlap in @outline.visit_faces() {
+    match overlap {
+      :outside => {}
+      :partly => @add(@outline.piece(Cell.from_face(face)))
+      :inside => @settled.push(Cell.from_face(face))
+    }
+  }
+}
 
-  children = parent.cell.children() else panic("a leaf is never a candidate")
-  for digit, child in children { @add(child, parent.children[digit]) }
+inline fn Search.split(edit self, parent: Candidate) {
+  Candidate { cell, depths, children, grandchildren } = parent
+  var inside: u8 = children.touched & ~children.partly
+  while inside != 0 {
+    @settled.push(cell.child(inside.trailing_zeros()))
+    inside &= inside - 1
+  }
+
+  piece = Piece { cell, level: cell.level(), depths, children }
+  var partly: u8 = children.partly
+  while partly != 0 {
+    @add(piece.child(partly.trailing_zeros(), grandchildren))
+    partly &= partly - 1
+  }
 }
 
 // Adds at most one cell, which holds all of the circle that's in `start`.
-fn Search.add(edit self, start: Cell, overlap: Overlap) {
-  claim @size() <= (old self).size() + Int(overlap != :outside)
-
-  var current = start, current_overlap = overlap
-  while current_overlap == :partly and current.level() < @finest_level {
-    children = current.children() else panic("only a leaf has no children")
-    overlaps = @caps[current.face()].child_overlaps(current.triangle())
-    touched = overlaps.count(each => each != :outside)
+inline fn Search.add(edit self, start: Piece) {
+  var piece = start
+  while piece.level < @finest_level {
+    grandchildren = @outline.grandchildren(piece)
+    children = @outline.children(piece)
+    touched = children.touched.count_ones()
     if touched > 1 {
-      @candidates.push(candidate(current, overlaps), gains_more)
+      rank = ranks[piece.level][touched - 2][children.partly.count_ones()]
+      @queue.push((u64(rank) << rank_shift) | u64(@candidates.size), gains_more)
+      @candidates.push(Candidate {
+        cell: piece.cell,
+        depths: piece.depths,
+        children,
+        grandchildren,
+      })
+
       return
     }
 
+    if touched == 0 { return }
+
     // Shrinking to the only child that's touched costs nothing, so it doesn't wait for its turn.
-    digit = overlaps.find_where(each => each != :outside) else return
-    (current, current_overlap) = (children[digit], overlaps[digit])
+    piece = piece.child(children.touched.trailing_zeros(), grandchildren)
+    if children.partly == 0 { break }
   }
 
-  if current_overlap != :outside { @settled.push(current) }
+  @settled.push(piece.cell)
 }
 
 // The gain is the area that a split drops, for each cell that it adds. A child that's partly in the
 // circle counts a little, since a later split can drop some of it. That weight was found by trial.
-fn candidate(parent: Cell, children: [Overlap; 4]) -> Candidate {
-  outside = children.count(each => each == :outside)
-  partly = children.count(each => each == :partly)
-  cost = 3 - outside
-  area = F64(parent.range_last() - parent.range_first())
-  Candidate { cell: parent, children, gain: area * (F64(outside) + 0.1 * F64(partly)) / F64(cost) }
+fn gain(level: Int, touched: Int, partly: Int) -> F64 {
+  area = F64((2 << (2 * (max_level - level))) - 2)
+  area * (F64(4 - touched) + 0.1 * F64(partly)) / F64(touched - 1)
+}
+
+// How many gains are smaller than a candidate's, by its level, its 2 to 4 children that are
+// touched, and its 0 to 4 that are partly in the circle.
+const ranks = rank_gains()
+
+fn rank_gains() -> [[[u16; 5]; 3]; max_level] {
+  gains = List.filled_by(max_level * 15, i => gain(i / 15, i / 5 % 3 + 2, i % 5))
+  in_order = gains.sorted()
+  var all = [[[u16(0); 5]; 3]; max_level]
+  for i, each in gains {
+    all[i / 15][i / 5 % 3][i % 5] = u16(in_order.partition_point(other => other < each))
+  }
+
+  all
 }
 
 fn Search.finish(take self) -> Covering {
-  claim result.cells.size <= (old self).size()
-
   var cells = take @settled
-  cells.append(@candidates.unordered().map(left => left.cell))
+  for entry in @queue.unordered() { cells.push(@candidates[entry & position_bits].cell) }
   Covering(cells)
 }

@@ -111,7 +111,7 @@ test "a budget is spent well" {
   expect mean_excess(100) < 1.11
 }
 
-fn expect_plain_answer(circle: Circle, budget: Int, finest: Level = cell.max_level) {
+fn expect_plain_answer(circle: Circle, budget: Int, finest: Level = max_level) {
   covering = cover(circle, budget, finest) catch _ {
     expect plain.cover(circle, budget, finest) is none
     return
