@@ -83,7 +83,7 @@ internal fn Cell.leaf_at(point: Point) -> Cell {
   }
 }
 
-fn Cell.marker(self) -> u64 { lowest_bit(@number) }
+internal fn Cell.marker(self) -> u64 { lowest_bit(@number) }
 
 pub fn Cell.face(self) -> Face { Int(@number >> face_shift) }
 

@@ -43,7 +43,7 @@ pub simd fn cover(circle: Circle, budget: Int, finest_level: Level = max_level) 
   while search.queue.pop(gains_more) is some(entry) {
     best = search.candidates[entry & position_bits]
     if best.children.touched.count_ones() > budget - search.size() {
-      search.settled.push(best.cell)
+      search.settled.push(best.cell.number)
       break
     }
 
@@ -57,7 +57,7 @@ pub simd fn cover(circle: Circle, budget: Int, finest_level: Level = max_level) 
 type Search {
   outline: Outline,
   finest_level: Level,
-  settled: List<Cell> = [],
+  settled: List<u64> = [],
   candidates: List<Candidate> = [],
 
   // Each entry is a candidate's rank, and then its position.
@@ -79,7 +79,7 @@ simd fn Search.add_faces(edit self) {
     match overlap {
       :outside => {}
       :partly => @add(@outline.piece(Cell.from_face(face)))
-      :inside => @settled.push(Cell.from_face(face))
+      :inside => @settled.push(Cell.from_face(face).number)
     }
   }
 }
@@ -88,7 +88,7 @@ inline fn Search.split(edit self, parent: Candidate) {
   Candidate { cell, depths, children, grandchildren } = parent
   var inside: u8 = children.touched & ~children.partly
   while inside != 0 {
-    @settled.push(cell.child(inside.trailing_zeros()))
+    @settled.push(cell.child(inside.trailing_zeros()).number)
     inside &= inside - 1
   }
 
@@ -127,7 +127,7 @@ inline fn Search.add(edit self, start: Piece) {
     if children.partly == 0 { break }
   }
 
-  @settled.push(piece.cell)
+  @settled.push(piece.cell.number)
 }
 
 // The gain is the area that a split drops, for each cell that it adds. A child that's partly in the
@@ -153,7 +153,7 @@ fn rank_gains() -> [[[u16; 5]; 3]; max_level] {
 }
 
 fn Search.finish(take self) -> Covering {
-  var cells = take @settled
-  for entry in @queue.unordered() { cells.push(@candidates[entry & position_bits].cell) }
-  Covering(cells)
+  var numbers = take @settled
+  for entry in @queue.unordered() { numbers.push(@candidates[entry & position_bits].cell.number) }
+  Covering.from_numbers(numbers)
 }

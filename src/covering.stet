@@ -1,5 +1,6 @@
 // Regions of the globe, as sorted lists of cells.
 
+import sorted/numbers { sort_u64s }
 import ./cell { Cell }
 import ./laws
 import ./point { Point }
@@ -39,26 +40,66 @@ spec fn holds(cells: [Cell], leaf: Cell) -> Bool {
 
 // The region that some cells make up. They can be in any order, and can overlap or repeat.
 pub fn Covering.new(cells: [Cell]) -> Covering {
-  claim result.cells.size <= cells.size
-  claim every leaf: Cell {
+  tested claim result.cells.size <= cells.size
+  tested claim every leaf: Cell {
     if leaf.is_leaf() { holds(result.cells, leaf) == holds(cells, leaf) }
   }
 
-  var sorted = copy cells
-  sorted.sort_by_int(cell => Int(i128(cell.number) - (1 << 63)))
+  from_bands(cells, if cells.size <= 1 << 16 { [] } else { band_ends(cells) })
+}
 
-  var kept = List<Cell>()
-  for at, cell in sorted {
-    // Nothing that's kept starts after the next cell, so only the end of the list has to change.
-    invariant every other in kept { at > 0 and other.range_first() <= sorted[at - 1].number }
-    invariant every leaf: Cell {
-      if leaf.is_leaf() { holds(kept, leaf) == holds(sorted[..at], leaf) }
-    }
-
-    add_in_order(edit kept, cell)
+// Sorting many cells a band of numbers at a time saves making a copy of them all.
+fn from_bands(cells: [Cell], ends: [u64]) -> Covering {
+  var kept = List<Cell>(), numbers = List<u64>(), after: u64 = 0
+  kept.reserve(cells.size)
+  for band in 0..=ends.size {
+    end = ends.get(band) else u64.max_value()
+    numbers.clear()
+    push_band(edit numbers, cells, after, end)
+    sort_and_add(edit kept, edit numbers)
+    after = end
   }
 
+  if kept.size < cells.size / 2 { kept.shrink_to_fit() }
   Covering { cells: kept }
+}
+
+// Seven numbers, in order, that divide the cells into bands of about the same size.
+fn band_ends(cells: [Cell]) -> List<u64> {
+  var sample = List.filled_by(512, i => cells[i * cells.size / 512].number)
+  sort_u64s(edit sample)
+  List.filled_by(7, band => sample[64 * (band + 1)])
+}
+
+// Stores every number, and only moves on from one that's in the band, so as not to branch.
+simd fn push_band(edit numbers: List<u64>, cells: [Cell], after: u64, end: u64) {
+  for block in cells.chunks(1024) {
+    var size = numbers.size
+    numbers.grow_by(block.size, 0)
+    for cell in block {
+      numbers[size] = cell.number
+      size += Int(cell.number -% after -% 1 < end -% after)
+    }
+
+    numbers.truncate(size)
+  }
+}
+
+// The same as `Covering.new`, for a list of cells' numbers that the caller has finished with.
+internal fn Covering.from_numbers(take numbers: List<u64>) -> Covering {
+  tested claim result.cells.size <= old numbers.size
+
+  var kept = List<Cell>()
+  kept.reserve(numbers.size)
+  sort_and_add(edit kept, edit numbers)
+  Covering { cells: kept }
+}
+
+simd fn sort_and_add(edit kept: List<Cell>, edit numbers: [u64]) {
+  sort_u64s(edit numbers)
+  for number in numbers {
+    add_in_order(edit kept, Cell.from_number(number) else panic("these are cells' numbers"))
+  }
 }
 
 // A cell's number is in the middle of its range, so it sorts after some of its descendants and
@@ -140,7 +181,10 @@ fn completed_parent(kept: [Cell], next: Cell) -> Cell? {
     }
   }
 
-  if kept.size < 3 { return none }
+  // This rules out nearly every cell, by one branch that's easy to predict.
+  if kept.size < 3 or next.number -% kept[kept.size - 3].number != 6 *% next.marker() {
+    return none
+  }
 
   parent = try next.parent()
   [a, b, c, d] = try parent.children()

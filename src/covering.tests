@@ -59,3 +59,17 @@ test "a covering agrees with a plain set of small cells" (seed: u32, count: u8) 
     expect covering.intersects(named(name)) == is_touched
   }
 }
+
+test "sorting in bands gives the same covering" (paths: List<Path>) {
+  cells = (paths + paths).map(path => path.cell())
+  if cells.is_empty() { return }
+
+  whole = Covering.from_numbers(cells.map(cell => cell.number))
+  expect Covering(cells) == whole and from_bands(cells, band_ends(cells)) == whole
+}
+
+test "siblings merge, and descendants are dropped, across the ends of bands" {
+  cells = all_cells(2) + [named("7/" + "3".repeat(30)), named("0/" + "0".repeat(30))]
+  ends = [named("0/01").number, named("0/01").number, named("3/").number, u64.max_value()]
+  expect from_bands(cells, ends).cells == all_cells(0)
+}
