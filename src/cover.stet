@@ -8,7 +8,7 @@
 import ./cell { Cell, Level, max_level }
 import ./circle { Circle, Overlaps }
 import ./covering { Covering }
-import ./ellipse { Depths, Grandchildren }
+import ./ellipse { Depths }
 import ./outline { Outline, Piece }
 
 // A cell lies in one face, so a circle needs a cell for each face that it touches. `needed` is the
@@ -29,9 +29,8 @@ pub simd fn cover(circle: Circle, budget: Int, finest_level: Level = max_level) 
   tested claim if budget >= 8 { succeeds }
 
   var search = Search { outline: Outline(circle), finest_level }
-  search.settled.reserve(32)
-  search.queue.reserve(32)
-  search.candidates.reserve(48)
+  search.settled.reserve(budget.clamp(0, 256))
+  search.candidates.reserve(budget.clamp(0, 256))
   if search.outline.visit_enclosing_cell(finest_level) is some(start) {
     search.add(search.outline.piece(start))
   } else {
@@ -40,8 +39,7 @@ pub simd fn cover(circle: Circle, budget: Int, finest_level: Level = max_level) 
 
   if search.size() > budget { fail BudgetTooSmall { needed: search.size() } }
 
-  while search.queue.pop(gains_more) is some(entry) {
-    best = search.candidates[entry & position_bits]
+  while search.candidates.pop(gains_more) is some(best) {
     if best.children.touched.count_ones() > budget - search.size() {
       search.settled.push(best.cell.number)
       break
@@ -53,26 +51,20 @@ pub simd fn cover(circle: Circle, budget: Int, finest_level: Level = max_level) 
   search.finish()
 }
 
-// Together, `settled` and the candidates that are in `queue` always cover the circle.
+// Together, `settled` and `candidates` always cover the circle.
 type Search {
   outline: Outline,
   finest_level: Level,
   settled: List<u64> = [],
-  candidates: List<Candidate> = [],
-
-  // Each entry is a candidate's rank, and then its position.
-  queue: Heap<u64> = Heap(),
+  candidates: Heap<Candidate> = Heap(),
 }
 
-const rank_shift = 48
-const position_bits: u64 = (1 << rank_shift) - 1
+// A cell on the circle's edge, and how its children overlap the circle.
+type Candidate { cell: Cell, depths: Depths, children: Overlaps, rank: u16 }
 
-// A cell on the circle's edge, and how its children and theirs overlap the circle.
-type Candidate { cell: Cell, depths: Depths, children: Overlaps, grandchildren: Grandchildren }
+fn gains_more(a: Candidate, b: Candidate) -> Bool { a.rank > b.rank }
 
-fn gains_more(a: u64, b: u64) -> Bool { a > (b | position_bits) }
-
-fn Search.size(self) -> Int { @settled.size + @queue.size }
+fn Search.size(self) -> Int { @settled.size + @candidates.size }
 
 simd fn Search.add_faces(edit self) {
   for face, overlap in @outline.visit_faces() {
@@ -85,14 +77,15 @@ simd fn Search.add_faces(edit self) {
 }
 
 inline fn Search.split(edit self, parent: Candidate) {
-  Candidate { cell, depths, children, grandchildren } = parent
+  Candidate { cell, depths, children, .. } = parent
+  piece = Piece { cell, level: cell.level(), depths, children }
+  grandchildren = @outline.grandchildren(piece)
   var inside: u8 = children.touched & ~children.partly
   while inside != 0 {
     @settled.push(cell.child(inside.trailing_zeros()).number)
     inside &= inside - 1
   }
 
-  piece = Piece { cell, level: cell.level(), depths, children }
   var partly: u8 = children.partly
   while partly != 0 {
     @add(piece.child(partly.trailing_zeros(), grandchildren))
@@ -104,26 +97,21 @@ inline fn Search.split(edit self, parent: Candidate) {
 inline fn Search.add(edit self, start: Piece) {
   var piece = start
   while piece.level < @finest_level {
-    grandchildren = @outline.grandchildren(piece)
     children = @outline.children(piece)
     touched = children.touched.count_ones()
     if touched > 1 {
       rank = ranks[piece.level][touched - 2][children.partly.count_ones()]
-      @queue.push((u64(rank) << rank_shift) | u64(@candidates.size), gains_more)
-      @candidates.push(Candidate {
-        cell: piece.cell,
-        depths: piece.depths,
-        children,
-        grandchildren,
-      })
-
+      @candidates.push(
+        Candidate { cell: piece.cell, depths: piece.depths, children, rank },
+        gains_more,
+      )
       return
     }
 
     if touched == 0 { return }
 
     // Shrinking to the only child that's touched costs nothing, so it doesn't wait for its turn.
-    piece = piece.child(children.touched.trailing_zeros(), grandchildren)
+    piece = piece.child(children.touched.trailing_zeros(), @outline.grandchildren(piece))
     if children.partly == 0 { break }
   }
 
@@ -154,6 +142,6 @@ fn rank_gains() -> [[[u16; 5]; 3]; max_level] {
 
 fn Search.finish(take self) -> Covering {
   var numbers = take @settled
-  for entry in @queue.unordered() { numbers.push(@candidates[entry & position_bits].cell.number) }
+  for left in @candidates.unordered() { numbers.push(left.cell.number) }
   Covering.from_numbers(numbers)
 }

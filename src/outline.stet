@@ -64,8 +64,7 @@ simd fn exact_children(circle: Circle, large: Cap?, parent: Cell) -> Overlaps {
   (large else circle.cap()).mirrored(parent.face()).child_overlaps(parent.triangle())
 }
 
-// A search that measured just a cell's children would wait for each answer, to know what to do
-// next. By measuring a level further, it has each answer before it needs it.
+// A split needs the overlaps of each child's children, and they all fit in one vector.
 pub inline fn Outline.grandchildren(self, piece: Piece) -> Grandchildren {
   @measure(piece.cell, piece.depths, piece.level + 2)
 }
