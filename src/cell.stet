@@ -68,19 +68,17 @@ pub fn Cell.from_face(face: Face) -> Cell {
 
 // The cell of a level that has `point` in it. A point on a boundary always gets the same one of the
 // cells that meet there.
-pub fn Cell.at(point: Point, level: Level = max_level) -> Cell {
+pub inline fn Cell.at(point: Point, level: Level = max_level) -> Cell {
   claim result.level() == level and result.contains(Cell.leaf_at(point))
 
   Cell.leaf_at(point).with_marker(marker_at(level))
 }
 
-internal fn Cell.leaf_at(point: Point) -> Cell {
+internal inline fn Cell.leaf_at(point: Point) -> Cell {
   claim result.level() == max_level
 
-  direction = point.direction()
-  Cell {
-    number: (grid.face_toward(direction) << face_shift) | (grid.leaf_digits(direction) << 1) | 1,
-  }
+  path = grid.quick_leaf_path(point) else grid.leaf_path(point)
+  Cell { number: (path <<% 1) | 1 }
 }
 
 internal fn Cell.marker(self) -> u64 { lowest_bit(@number) }

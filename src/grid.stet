@@ -3,6 +3,8 @@
 //
 // The other faces are mirror images of face 0, where x + y + z = 1 and none of them is negative.
 
+import math { pi }
+import ./point { Point }
 import ./vector { Vector }
 
 // A cell, mirrored onto face 0. Its sides are the lines x = sides.x, y = sides.y and z = sides.z.
@@ -62,6 +64,12 @@ pub fn mirrored(v: Vector, face: Int) -> Vector {
 const position_bits = 52
 const last_position = (1 << position_bits) - 1
 
+// The face and then the digits of a point's leaf. This decides which cell a point is in.
+pub fn leaf_path(point: Point) -> u64 {
+  direction = point.direction()
+  (face_toward(direction) << 60) | leaf_digits(direction)
+}
+
 // The 30 digits of the leaf that a unit vector points at.
 pub fn leaf_digits(direction: Vector) -> u64 {
   (x, y, z) = (direction.x.abs(), direction.y.abs(), direction.z.abs())
@@ -80,6 +88,81 @@ fn position(fraction: F64) -> u64 {
   scaled = (fraction * F64(last_position)).to_int(0, last_position)
   u64(scaled else panic("a part of a unit vector is between 0 and the whole"))
 }
+
+// The same as `leaf_path`, in half the time. Returns none if the point is so near the leaf's edge
+// that it might round another way.
+pub inline fn quick_leaf_path(point: Point) -> u64? {
+  from_meridian_90 = 90.0 - point.longitude.abs()
+  north = Turn(point.latitude.abs())
+  west = Turn(from_meridian_90.abs())
+
+  // Only the direction matters, so the three are all too large by the same factor.
+  x = north.cosine * west.sine
+  x_and_y = x + north.cosine * west.cosine
+  sum = x_and_y + north.sine * west.length
+
+  // From 1 to 2, floats are evenly spaced, so the low 52 bits are a position.
+  x_position = (1.0 + x / sum).bits()
+  second_cut = (1.0 + x_and_y / sum).bits()
+  (y_position, z_position) = (second_cut -% x_position, ~second_cut)
+  if is_near_edge(x_position) or is_near_edge(y_position) or is_near_edge(z_position) {
+    return none
+  }
+
+  face = u64(from_meridian_90 < 0.0)
+    | (u64(point.longitude < 0.0) << 1)
+    | (u64(point.latitude < 0.0) << 2)
+  (face << 60)
+    | spread_strip(x_position ^ z_position)
+    | (spread_strip(y_position ^ z_position) << 1)
+}
+
+// A quick position and an exact one differ by less than 150, which is nearly all from cutting short
+// the tangent's series.
+const position_doubt = 512
+
+inline fn is_near_edge(position: u64) -> Bool {
+  ((position +% position_doubt) & ((1 << (position_bits - 30)) - 2 * position_doubt)) == 0
+}
+
+// The cosine and sine of an angle, both multiplied by `length`, which is just over 1.
+type Turn { cosine: F64, sine: F64, length: F64 }
+
+// The angle is from 0 to 90 degrees. This starts from the nearest quarter of a degree, and goes the
+// rest of the way along the tangent.
+inline fn Turn.new(degrees: F64) -> Turn {
+  // Floats of this size are a quarter apart.
+  rounder = F64(1 << 50)
+  rounded = degrees + rounder
+  (cosine, sine) = quarter_degrees[rounded.bits() & 511]
+
+  unit = pi / 180.0
+  rest = degrees - (rounded - rounder)
+  square = rest * rest
+  tangent = rest * unit + square * (rest * (unit * unit * unit / 3.0))
+  Turn {
+    cosine: cosine - sine * tangent,
+    sine: sine + cosine * tangent,
+    length: 1.0
+      + square * (unit * unit / 2.0)
+      + square * square * (unit * unit * unit * unit * 5.0 / 24.0),
+  }
+}
+
+const quarter_degrees = List.filled_by(512, quarters => {
+  radians = (F64(quarters) / 4.0).to_radians()
+  (radians.cos(), radians.sin())
+})
+
+// `spread_bits` of the strip that a position is in.
+inline fn spread_strip(position: u64) -> u64 {
+  strip = position >> (position_bits - 30)
+  u64(spread_tens[strip & 1023])
+    | (u64(spread_tens[(strip >> 10) & 1023]) << 20)
+    | (u64(spread_tens[(strip >> 20) & 1023]) << 40)
+}
+
+const spread_tens = List.filled_by(1024, bits => u32(spread_bits(u64(bits))))
 
 // The triangle whose path is the last `level` digits of `digits`.
 pub fn Triangle.from_digits(digits: u64, level: Int) -> Triangle {

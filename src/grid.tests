@@ -1,7 +1,10 @@
 import math { pi }
 import random
 import ./cell { Cell, Level, Side }
-import ./helpers { Path, Place, all_cells, angle_to_cell, any_point, named, plain_corners }
+import ./helpers {
+  Path, Place, all_cells, angle_to_cell, any_point, named, plain_corners, point_from,
+}
+import ./plain
 import ./point { Point, earth_radius }
 
 // This is about 13 nanometers on the ground.
@@ -84,4 +87,33 @@ test "points get the same cells as in the first version" {
   }
 
   expect checksum == 3_667_277_717_117_715_047
+}
+
+test "a point gets the plain version's leaf" (place: Place) {
+  expect Cell.at(place.point()) == plain.leaf_at(place.point())
+}
+
+test "so does one that's a hair from a leaf's corner" (seed: u32) {
+  var rng = random.new(seed)
+  for _ in 0..50 {
+    corner = Cell.at(any_point(edit rng)).corners()[rng.below(3)]
+    point = point_from(corner, 10.0.pow(-12.0 - 4.0 * rng.float()), 2.0 * pi * rng.float())
+    expect Cell.at(point) == plain.leaf_at(point)
+  }
+}
+
+// The series are at their worst halfway between two entries of the table.
+test "a turn is as near as the doubt about a position supposes" {
+  for eighths in 0..=720 {
+    degrees = max(F64(eighths) / 8.0 - 1e-9, 0.0)
+    turn = Turn(degrees)
+    expect (turn.cosine / turn.length - degrees.to_radians().cos()).abs() < 8e-15
+    expect (turn.sine / turn.length - degrees.to_radians().sin()).abs() < 8e-15
+  }
+}
+
+test "nearly every point takes the quick way" {
+  var rng = random.new(1)
+  points = List.filled_by(2000, _ => any_point(edit rng))
+  expect points.count(point => quick_leaf_path(point) is none) < 10
 }
