@@ -157,7 +157,11 @@ pub fn Cell.range_last(self) -> u64 {
 
 // Says whether `other` is this cell or one of its descendants.
 pub fn Cell.contains(self, other: Cell) -> Bool {
-  (@range_first() <= other.number) & (other.number <= @range_last())
+  claim result == (@range_first() <= other.number <= @range_last())
+
+  // The two have to agree above this cell's marker, and the other's marker can't be up there.
+  above_marker = @number ^ (0 -% @number)
+  (((@number ^ other.number) | other.marker()) & above_marker) == 0
 }
 
 // Says whether two cells share any area, which is so just when one contains the other.

@@ -197,23 +197,49 @@ fn completed_parent(kept: [Cell], next: Cell) -> Cell? {
   }
 }
 
-// The first cell whose range doesn't end before `number`.
-fn Covering.first_reaching(self, number: u64) -> Cell? {
-  @cells.get(@cells.partition_point(cell => cell.range_last() < number))
+// The positions of the cells on either side of `number`, which are the only ones that need a look.
+// At an end of the list, both may be on one side of it.
+internal inline fn surrounding(cells: [Cell], number: u64) -> (Int, Int) {
+  require cells.size > 0
+
+  // A long list is mostly out of the cache, and three reads at once take little longer than one.
+  var first = 0, span = cells.size - 1
+  while span > 32 {
+    step = span / 4
+    var next = first
+    for way in 1..4 {
+      at = first + way * step
+      next = if cells[at].number <= number { at } else { next }
+    }
+
+    (first, span) = (next, span - 3 * step)
+  }
+
+  while span > 1 {
+    step = span / 2
+    first = if cells[first + step].number <= number { first + step } else { first }
+    span -= step
+  }
+
+  (first, first + span)
 }
 
 // Says whether all of `cell` is in the region.
-pub fn Covering.contains(self, cell: Cell) -> Bool {
-  claim result == any ours in @cells { ours.contains(cell) }
+pub inline fn Covering.contains(self, cell: Cell) -> Bool {
+  tested claim result == any ours in @cells { ours.contains(cell) }
 
-  @first_reaching(cell.number) is some(found) and found.contains(cell)
+  if @cells.is_empty() { return false }
+  (before, after) = surrounding(@cells, cell.number)
+  @cells[before].contains(cell) | @cells[after].contains(cell)
 }
 
 // Says whether any of `cell` is in the region.
-pub fn Covering.intersects(self, cell: Cell) -> Bool {
-  claim result == any ours in @cells { ours.intersects(cell) }
+pub inline fn Covering.intersects(self, cell: Cell) -> Bool {
+  tested claim result == any ours in @cells { ours.intersects(cell) }
 
-  @first_reaching(cell.range_first()) is some(found) and found.range_first() <= cell.range_last()
+  if @cells.is_empty() { return false }
+  (before, after) = surrounding(@cells, cell.number)
+  @cells[before].intersects(cell) | @cells[after].intersects(cell)
 }
 
 // To test one point against several coverings, find its cell once, and use `contains`.

@@ -1,5 +1,5 @@
 import random
-import ./helpers { Path, all_cells, named }
+import ./helpers { Path, all_cells, any_point, named }
 
 fn covering_of(names: Str) -> Covering { Covering(names.words().map(name => named(name))) }
 
@@ -72,4 +72,15 @@ test "siblings merge, and descendants are dropped, across the ends of bands" {
   cells = all_cells(2) + [named("7/" + "3".repeat(30)), named("0/" + "0".repeat(30))]
   ends = [named("0/01").number, named("0/01").number, named("3/").number, u64.max_value()]
   expect from_bands(cells, ends).cells == all_cells(0)
+}
+
+test "a search of a long covering agrees with a look at every cell" (seed: u32, count: u8) {
+  var rng = random.new(seed)
+  given = List.filled_by(count, _ => Cell.at(any_point(edit rng), rng.between(3, 6)))
+  covering = Covering(given)
+  for _ in 0..20 {
+    cell = Cell.at((rng.choice(given) else Cell.from_face(0)).corners()[0], rng.between(0, 8))
+    expect covering.contains(cell) == covering.cells.any(ours => ours.contains(cell))
+    expect covering.intersects(cell) == covering.cells.any(ours => ours.intersects(cell))
+  }
 }
