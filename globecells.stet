@@ -6,6 +6,7 @@ import ./src/cell
 import ./src/circle
 import ./src/cover
 import ./src/covering
+import ./src/indexed
 import ./src/point
 
 pub type Cell = cell.Cell
@@ -19,6 +20,7 @@ pub type InvalidPoint = point.InvalidPoint
 pub type Circle = circle.Circle
 pub type InvalidRadius = circle.InvalidRadius
 pub type Covering = covering.Covering
+pub type IndexedCovering = indexed.IndexedCovering
 pub type BudgetTooSmall = cover.BudgetTooSmall
 
 pub const max_level = cell.max_level

@@ -1,16 +1,17 @@
-// Times a location service's busy spell, with the calls made one at a time.
+// Times a location service's busy spell, with the calls made one at a time. With the argument
+// `indexed`, the service makes an IndexedCovering of each covering that it keeps.
 //
 // The input is made in small batches, outside the timed parts, so that neither the times nor the
 // memory are the generator's. Every answer goes into a checksum, to compare two builds by.
 
-import globecells { Cell, Circle, Covering, Point, cover, earth_radius }
+import globecells { Cell, Circle, Covering, IndexedCovering, Point, cover, earth_radius }
 import math { tau }
 import random
 
 const city_count = 200
 const batch_size = 1000
 
-type City { center: Point, coarse: Covering, fine: Covering }
+type City<R: Owned> { coarse: R, fine: R }
 
 // A position as it arrives, before it's been checked.
 type Position { latitude: F64, longitude: F64, city: Int }
@@ -75,7 +76,13 @@ fn service_area(circles: [Circle]) -> Covering {
   Covering(cells)
 }
 
-fn locate(positions: [Position], zones: [Cell], cities: [City], area: Covering) -> u64 {
+fn locate<R: Owned>(
+  positions: [Position],
+  zones: [Cell],
+  cities: [City<R>],
+  area: R,
+  holds: fn(R, Cell) -> Bool,
+) -> u64 {
   var checksum: u64 = 0, in_zones = 0, in_coarse = 0, in_fine = 0, in_area = 0
   for i, position in positions {
     leaf = Cell.at(position.point())
@@ -85,9 +92,9 @@ fn locate(positions: [Position], zones: [Cell], cities: [City], area: Covering) 
     }
 
     city = cities[position.city]
-    if city.coarse.contains(leaf) { in_coarse += 1 }
-    if city.fine.contains(leaf) { in_fine += 1 }
-    if area.contains(leaf) { in_area += 1 }
+    if holds(city.coarse, leaf) { in_coarse += 1 }
+    if holds(city.fine, leaf) { in_fine += 1 }
+    if holds(area, leaf) { in_area += 1 }
 
     if i % 10 == 0 {
       block = leaf.ancestor(15) else panic("a leaf has every ancestor")
@@ -121,7 +128,23 @@ fn test_each(searches: [Search]) -> u64 {
   checksum
 }
 
-fn main() {
+fn main() -> u8 {
+  match Env.args() {
+    [] => busy_spell<Covering>((take covering) => covering, (kept, leaf) => kept.contains(leaf))
+    ["indexed"] => busy_spell<IndexedCovering>(
+      (take covering) => IndexedCovering(covering),
+      (kept, leaf) => kept.contains(leaf),
+    )
+    else => {
+      Log.line("usage: load [indexed]")
+      return 2
+    }
+  }
+
+  0
+}
+
+fn busy_spell<R: Owned>(keep: fn(take Covering) -> R, holds: fn(R, Cell) -> Bool) {
   var rng = random.new(1)
   centers = List.filled_by(city_count, _ => {
     Point(120.0 * rng.float() - 55.0, 360.0 * rng.float() - 180.0)
@@ -133,24 +156,27 @@ fn main() {
   })
 
   var setup = Part { name: "coverings of the cities and the service area" }
-  var cities = List<City>(), area = Covering([])
+  var cities = List<City<R>>(), area = keep(Covering([])), area_size = 0
   setup.run(() => {
     for center in centers {
       limits = Circle(center, 30_000.0)
-      cities.push(City { center, coarse: cover(limits, 20), fine: cover(limits, 1000) })
+      cities.push(City { coarse: keep(cover(limits, 20)), fine: keep(cover(limits, 1000)) })
     }
 
-    area = service_area(circles)
-    mix(checksum_of(area), u64(area.cells.size))
+    merged = service_area(circles)
+    area_size = merged.cells.size
+    checksum = mix(checksum_of(merged), u64(area_size))
+    area = keep(merged)
+    checksum
   })
 
   setup.report()
-  Console.print("the service area has {area.cells.size} cells")
+  Console.print("the service area has {area_size} cells")
 
   var located = Part { name: "10 million positions" }
   for _ in 0..10_000_000 / batch_size {
     positions = List.filled_by(batch_size, _ => any_position(edit rng, centers))
-    located.run(() => locate(positions, zones, cities, area))
+    located.run(() => locate(positions, zones, cities, area, holds))
   }
 
   located.report()

@@ -199,7 +199,7 @@ fn completed_parent(kept: [Cell], next: Cell) -> Cell? {
 
 // The positions of the cells on either side of `number`, which are the only ones that need a look.
 // At an end of the list, both may be on one side of it.
-internal inline fn surrounding(cells: [Cell], number: u64) -> (Int, Int) {
+inline fn surrounding(cells: [Cell], number: u64) -> (Int, Int) {
   require cells.size > 0
 
   // A long list is mostly out of the cache, and three reads at once take little longer than one.
@@ -228,9 +228,14 @@ internal inline fn surrounding(cells: [Cell], number: u64) -> (Int, Int) {
 pub inline fn Covering.contains(self, cell: Cell) -> Bool {
   tested claim result == any ours in @cells { ours.contains(cell) }
 
-  if @cells.is_empty() { return false }
-  (before, after) = surrounding(@cells, cell.number)
-  @cells[before].contains(cell) | @cells[after].contains(cell)
+  has_container(@cells, cell)
+}
+
+// The same, for any stretch of a covering's cells.
+internal inline fn has_container(cells: [Cell], cell: Cell) -> Bool {
+  if cells.is_empty() { return false }
+  (before, after) = surrounding(cells, cell.number)
+  cells[before].contains(cell) | cells[after].contains(cell)
 }
 
 // Says whether any of `cell` is in the region.

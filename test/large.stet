@@ -1,6 +1,6 @@
 // Checks the package at sizes that the other tests don't reach, as one of its users would see it.
 
-import globecells { Cell, Circle, Covering, Point, cover }
+import globecells { Cell, Circle, Covering, IndexedCovering, Point, cover }
 import random
 
 data Broken { rule: Text }
@@ -21,6 +21,13 @@ fn cover_with_a_million_cells(circle: Circle) {
         check(not next.corners().any(corner => circle.contains(corner)), "no corner is left out")
       }
     }
+  }
+
+  indexed = IndexedCovering(covering)
+  for cell in covering.cells {
+    next = Cell.at(cell.corners()[0])
+    check(indexed.contains(cell), "the index has every cell")
+    check(indexed.contains(next) == covering.contains(next), "the index agrees with the covering")
   }
 
   coarse = cover(circle, 1000)

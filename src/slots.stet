@@ -1,0 +1,71 @@
+// A perfect hash, which gives each of a fixed set of keys a slot of its own.
+//
+// One multiplier sorts the keys into small buckets, and each bucket has a multiplier of its own
+// that was found to send its keys to free slots.
+
+pub type Slots { pub readonly size: Size, to_bucket: u64, to_slot: List<u64> }
+
+// The keys all have to differ.
+pub fn Slots.new(keys: [u64]) -> Slots {
+  var size = keys.size + keys.size / 8 + 1, seed: u64 = 0
+  loop {
+    if try_slots(keys, size, edit seed) is some(slots) { return slots }
+    size += size / 8 + 1
+  }
+}
+
+// A key that wasn't in the set gets some slot too.
+pub inline fn Slots.of(self, key: u64) -> Int {
+  hash(key, @to_slot[hash(key, @to_bucket, @to_slot.size)], @size)
+}
+
+// A number below `size`. Without the addition, no multiplier could move the key 0.
+inline fn hash(key: u64, multiplier: u64, size: Size) -> Int {
+  Int((key *% multiplier +% multiplier.rotate_left(32)).mul_high(u64(size)))
+}
+
+// Returns none if some bucket fits nowhere, which takes keys that the first multiplier bunches up.
+fn try_slots(keys: [u64], size: Size, edit seed: u64) -> Slots? {
+  to_bucket = next_multiplier(edit seed)
+  bucket_count = keys.size / 2 + 1
+  var by_bucket = copy keys
+  by_bucket.sort_by_int(key => hash(key, to_bucket, bucket_count))
+
+  // The largest buckets go first, while there's most room.
+  var buckets = by_bucket.chunks_by(key => hash(key, to_bucket, bucket_count)).list()
+  buckets.sort_by_int(bucket => -bucket.size)
+
+  var to_slot = List.filled(bucket_count, to_bucket), is_taken = List.filled(size, false)
+  for bucket in buckets {
+    to_slot[hash(bucket[0], to_bucket, bucket_count)] = try place(bucket, edit is_taken, edit seed)
+  }
+
+  Slots { size, to_bucket, to_slot }
+}
+
+// Finds a multiplier that sends the keys to free slots, and takes those.
+fn place(keys: [u64], edit is_taken: [Bool], edit seed: u64) -> u64? {
+  for _ in 0..1000 {
+    multiplier = next_multiplier(edit seed)
+    var placed = 0
+    while placed < keys.size {
+      slot = hash(keys[placed], multiplier, is_taken.size)
+      if is_taken[slot] { break }
+      is_taken[slot] = true
+      placed += 1
+    }
+
+    if placed == keys.size { return multiplier }
+    for key in keys[..placed] { is_taken[hash(key, multiplier, is_taken.size)] = false }
+  }
+
+  none
+}
+
+// An odd number that looks random, by the steps of SplitMix64.
+fn next_multiplier(edit seed: u64) -> u64 {
+  seed +%= 0x9e37_79b9_7f4a_7c15
+  var n = (seed ^ (seed >> 30)) *% 0xbf58_476d_1ce4_e5b9
+  n = (n ^ (n >> 27)) *% 0x94d0_49bb_1331_11eb
+  (n ^ (n >> 31)) | 1
+}

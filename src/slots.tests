@@ -1,0 +1,25 @@
+fn expect_own_slots(keys: [u64]) -> Slots {
+  slots = Slots(keys)
+  taken = Set.of(keys.map(key => slots.of(key)))
+  expect taken.size == keys.size and taken.all(slot => 0 <= slot < slots.size)
+  expect 0 <= slots.of(12_345) < slots.size
+  slots
+}
+
+test "any keys get slots of their own" (keys: Set<u64>) { _ = expect_own_slots(keys.keys()) }
+
+test "keys in a row, in any of the bits, need few spare slots" {
+  shift = each(0, 7, 31, 53)
+  expect expect_own_slots(List.filled_by(2000, i => u64(i) << shift)).size < 3000
+}
+
+test "keys that the first multiplier puts in one bucket still get slots" {
+  var seed: u64 = 0
+  first = next_multiplier(edit seed)
+  var inverse = first
+  for _ in 0..5 { inverse *%= 2 -% first *% inverse }
+
+  keys = List.filled_by(200, i => u64(i) *% inverse)
+  expect keys.all(key => hash(key, first, keys.size) == hash(0, first, keys.size))
+  _ = expect_own_slots(keys)
+}
