@@ -100,7 +100,7 @@ internal type Overlap = outside | partly | inside
 
 // The overlaps of a cell's four children, with a bit for each digit. A child that's touched, and
 // not just partly, is inside.
-internal data Overlaps { touched: Digits, partly: Digits }
+internal data Overlaps { touched: Digits, partly: Digits } where (partly & ~touched) == 0
 internal type Digits = u8 where it < 16
 
 // The radius that cells are tested against, in radians.

@@ -25,8 +25,8 @@ pub BudgetTooSmall is Shown {
 // `finest_level`.
 pub simd fn cover(circle: Circle, budget: Int, finest_level: Level = max_level) -> Covering
     fails BudgetTooSmall {
-  tested claim if succeeds { result.cells.size <= budget }
-  tested claim if budget >= 8 { succeeds }
+  claim if succeeds { result.cells.size <= budget }
+  claim if budget >= 8 { succeeds }
 
   var search = Search { outline: Outline(circle), finest_level }
   search.settled.reserve(budget.clamp(0, 256))
@@ -40,6 +40,8 @@ pub simd fn cover(circle: Circle, budget: Int, finest_level: Level = max_level) 
   if search.size() > budget { fail BudgetTooSmall { needed: search.size() } }
 
   while search.candidates.pop(gains_more) is some(best) {
+    invariant search.size() <= budget
+
     if best.children.touched.count_ones() > budget - search.size() {
       search.settled.push(best.cell.number)
       break
@@ -67,7 +69,11 @@ fn gains_more(a: Candidate, b: Candidate) -> Bool { a.rank > b.rank }
 fn Search.size(self) -> Int { @settled.size + @candidates.size }
 
 simd fn Search.add_faces(edit self) {
+  claim @size() <= (old self).size() + 8
+
   for face, overlap in @outline.visit_faces() {
+    invariant @size() <= (old self).size() + face
+
     match overlap {
       :outside => {}
       :partly => @add(@outline.piece(Cell.from_face(face)))
@@ -77,17 +83,24 @@ simd fn Search.add_faces(edit self) {
 }
 
 inline fn Search.split(edit self, parent: Candidate) {
+  claim @size() <= (old self).size() + parent.children.touched.count_ones()
+
   Candidate { cell, depths, children, .. } = parent
   piece = Piece { cell, level: cell.level(), depths, children }
   grandchildren = @outline.grandchildren(piece)
   var inside: u8 = children.touched & ~children.partly
   while inside != 0 {
+    invariant @size() + inside.count_ones() + children.partly.count_ones()
+      <= (old self).size() + children.touched.count_ones()
+
     @settled.push(cell.child(inside.trailing_zeros()).number)
     inside &= inside - 1
   }
 
   var partly: u8 = children.partly
   while partly != 0 {
+    invariant @size() + partly.count_ones() <= (old self).size() + children.touched.count_ones()
+
     @add(piece.child(partly.trailing_zeros(), grandchildren))
     partly &= partly - 1
   }
@@ -95,6 +108,8 @@ inline fn Search.split(edit self, parent: Candidate) {
 
 // Adds at most one cell, which holds all of the circle that's in `start`.
 inline fn Search.add(edit self, start: Piece) {
+  claim @size() <= (old self).size() + 1
+
   var piece = start
   while piece.level < @finest_level {
     children = @outline.children(piece)
@@ -141,6 +156,8 @@ fn rank_gains() -> [[[u16; 5]; 3]; max_level] {
 }
 
 fn Search.finish(take self) -> Covering {
+  claim result.cells.size <= (old self).size()
+
   var numbers = take @settled
   for left in @candidates.unordered() { numbers.push(left.cell.number) }
   Covering.from_numbers(numbers)

@@ -12,7 +12,7 @@ pub type Covering { pub readonly cells: List<Cell> }
 
 pub Covering is Equal
 
-spec fn is_in_order(cells: [Cell]) -> Bool {
+internal spec fn is_in_order(cells: [Cell]) -> Bool {
   every j in 0..cells.size {
     every i in 0..j { cells[i].range_last() < cells[j].range_first() }
   }
@@ -40,28 +40,60 @@ spec fn holds(cells: [Cell], leaf: Cell) -> Bool {
 
 // The region that some cells make up. They can be in any order, and can overlap or repeat.
 pub fn Covering.new(cells: [Cell]) -> Covering {
-  tested claim result.cells.size <= cells.size
-  tested claim every leaf: Cell {
+  claim result.cells.size <= cells.size
+  claim every leaf: Cell {
     if leaf.is_leaf() { holds(result.cells, leaf) == holds(cells, leaf) }
   }
 
   from_bands(cells, if cells.size <= 1 << 16 { [] } else { band_ends(cells) })
 }
 
-// Sorting many cells a band of numbers at a time saves making a copy of them all.
+// Sorting many cells a band of numbers at a time saves making a copy of them all. Each of `ends` is
+// the last number of a band, and the final band has the rest.
 fn from_bands(cells: [Cell], ends: [u64]) -> Covering {
-  var kept = List<Cell>(), numbers = List<u64>(), after: u64 = 0
+  claim result.cells.size <= cells.size
+  claim every leaf: Cell {
+    if leaf.is_leaf() { holds(result.cells, leaf) == holds(cells, leaf) }
+  }
+
+  var kept = List<Cell>(), numbers = List<u64>(), done = Band { after: 0, end: 0 }
   kept.reserve(cells.size)
-  for band in 0..=ends.size {
-    end = ends.get(band) else u64.max_value()
-    numbers.clear()
-    push_band(edit numbers, cells, after, end)
-    sort_and_add(edit kept, edit numbers)
-    after = end
+  var at = 0
+  while done.end < u64.max_value() {
+    invariant is_in_order(kept) and has_no_four_siblings(kept)
+    invariant every other in kept { other.range_first() <= done.end }
+    invariant kept.size <= cells.count(cell => cell.number <= done.end)
+    invariant every leaf: Cell {
+      if leaf.is_leaf() {
+        holds(kept, leaf) == any cell in cells { cell.number <= done.end and cell.contains(leaf) }
+      }
+    }
+
+    band = Band { after: done.end, end: max(ends.get(at) else u64.max_value(), done.end) }
+    collect_band(edit numbers, cells, band)
+    sort_and_add(edit kept, edit numbers, band)
+    proof counts_add_up(cells, band)
+    (done, at) = (band, at + 1)
   }
 
   if kept.size < cells.size / 2 { kept.shrink_to_fit() }
   Covering { cells: kept }
+}
+
+// The numbers above `after`, up to and including `end`.
+type Band { after: u64, end: u64 } where after <= end
+
+inline fn Band.has(self, number: u64) -> Bool {
+  claim result == (@after < number <= @end)
+
+  number -% @after -% 1 < @end - @after
+}
+
+proof fn counts_add_up(cells: [Cell], band: Band) {
+  claim cells.count(cell => cell.number <= band.end)
+    == cells.count(cell => cell.number <= band.after) + cells.count(cell => band.has(cell.number))
+
+  if cells.size > 0 { counts_add_up(cells[..cells.size - 1], band) }
 }
 
 // Seven numbers, in order, that divide the cells into bands of about the same size.
@@ -71,34 +103,93 @@ fn band_ends(cells: [Cell]) -> List<u64> {
   List.filled_by(7, band => sample[64 * (band + 1)])
 }
 
-// Stores every number, and only moves on from one that's in the band, so as not to branch.
-simd fn push_band(edit numbers: List<u64>, cells: [Cell], after: u64, end: u64) {
-  for block in cells.chunks(1024) {
+// Replaces `numbers` with those of the cells that are in a band. It stores every number, and only
+// moves on from one that's in the band, so as not to branch.
+simd fn collect_band(edit numbers: List<u64>, cells: [Cell], band: Band) {
+  claim numbers == numbers_in(cells, band)
+
+  numbers.clear()
+  var start = 0
+  while start < cells.size {
+    invariant start <= cells.size and numbers == numbers_in(cells[..start], band)
+
+    end = min(start + 1024, cells.size)
     var size = numbers.size
-    numbers.grow_by(block.size, 0)
-    for cell in block {
-      numbers[size] = cell.number
-      size += Int(cell.number -% after -% 1 < end -% after)
+    numbers.grow_by(end - start, 0)
+    for at in start..end {
+      invariant 0 <= size <= numbers.size - (end - at)
+      invariant numbers[..size] == numbers_in(cells[..at], band)
+
+      numbers[size] = cells[at].number
+      size += Int(band.has(cells[at].number))
     }
 
     numbers.truncate(size)
+    start = end
   }
+}
+
+spec fn numbers_in(cells: [Cell], band: Band) -> [u64] {
+  claim result.size == cells.count(cell => band.has(cell.number))
+  claim every number in result {
+    band.has(number) and any cell in cells { cell.number == number }
+  }
+
+  claim every cell in cells {
+    if band.has(cell.number) { result.has(cell.number) }
+  }
+
+  last = cells.last() else return []
+  before = numbers_in(cells[..cells.size - 1], band)
+  if band.has(last.number) { before + [last.number] } else { before }
 }
 
 // The same as `Covering.new`, for a list of cells' numbers that the caller has finished with.
 internal fn Covering.from_numbers(take numbers: List<u64>) -> Covering {
-  tested claim result.cells.size <= old numbers.size
+  claim result.cells.size <= old numbers.size
 
   var kept = List<Cell>()
   kept.reserve(numbers.size)
-  sort_and_add(edit kept, edit numbers)
+  sort_and_add(edit kept, edit numbers, Band { after: 0, end: u64.max_value() })
   Covering { cells: kept }
 }
 
-simd fn sort_and_add(edit kept: List<Cell>, edit numbers: [u64]) {
+// `numbers` are those of some cells in a band, and `kept` is from the bands before it.
+simd fn sort_and_add(edit kept: List<Cell>, edit numbers: [u64], band: Band) {
+  proved require is_in_order(kept) and has_no_four_siblings(kept)
+  proved require every other in kept { other.range_first() <= band.after }
+  proved require every number in numbers { band.after <= number <= band.end }
+  claim kept.size <= old kept.size + numbers.size
+  claim is_in_order(kept) and has_no_four_siblings(kept)
+  claim every other in kept { other.range_first() <= band.end }
+  claim every leaf: Cell {
+    if leaf.is_leaf() {
+      holds(kept, leaf) == (holds(old kept, leaf) or reaches(old numbers, leaf))
+    }
+  }
+
   sort_u64s(edit numbers)
-  for number in numbers {
+  for at, number in numbers {
+    // Nothing that's kept starts after the next cell, so only the end of the list has to change.
+    invariant every other in kept {
+      other.range_first() <= if at > 0 { numbers[at - 1] } else { band.after }
+    }
+
+    invariant kept.size <= old kept.size + at
+    invariant is_in_order(kept) and has_no_four_siblings(kept)
+    invariant every leaf: Cell {
+      if leaf.is_leaf() {
+        holds(kept, leaf) == (holds(old kept, leaf) or reaches(numbers[..at], leaf))
+      }
+    }
+
     add_in_order(edit kept, Cell.from_number(number) else panic("these are cells' numbers"))
+  }
+}
+
+spec fn reaches(numbers: [u64], leaf: Cell) -> Bool {
+  any number in numbers {
+    Cell.from_number(number) is some(cell) and cell.contains(leaf)
   }
 }
 
@@ -121,6 +212,10 @@ fn add_in_order(edit kept: List<Cell>, cell: Cell) {
   }
 
   drop_descendants(edit kept, cell)
+  prove if kept.last() is some(last) { last.range_last() < cell.range_first() } by {
+    laws.ranges_are_nested_or_apart(kept[kept.size - 1], cell)
+  }
+
   push_merging_siblings(edit kept, cell)
 }
 
@@ -181,6 +276,8 @@ fn completed_parent(kept: [Cell], next: Cell) -> Cell? {
     }
   }
 
+  proof laws.siblings_are_evenly_spaced(next)
+
   // This rules out nearly every cell, by one branch that's easy to predict.
   if kept.size < 3 or next.number -% kept[kept.size - 3].number != 6 *% next.marker() {
     return none
@@ -201,21 +298,25 @@ fn completed_parent(kept: [Cell], next: Cell) -> Cell? {
 // At an end of the list, both may be on one side of it.
 inline fn surrounding(cells: [Cell], number: u64) -> (Int, Int) {
   require cells.size > 0
+  proved require is_in_order(cells)
+  claim brackets(cells, number, result.0, result.1) and result.1 <= result.0 + 1
 
   // A long list is mostly out of the cache, and three reads at once take little longer than one.
   var first = 0, span = cells.size - 1
   while span > 32 {
-    step = span / 4
-    var next = first
-    for way in 1..4 {
-      at = first + way * step
-      next = if cells[at].number <= number { at } else { next }
-    }
+    invariant brackets(cells, number, first, first + span)
 
-    (first, span) = (next, span - 3 * step)
+    step = span / 4
+    (a, b, c) = (first + step, first + 2 * step, first + 3 * step)
+    first = if cells[a].number <= number { a } else { first }
+    first = if cells[b].number <= number { b } else { first }
+    first = if cells[c].number <= number { c } else { first }
+    span -= 3 * step
   }
 
   while span > 1 {
+    invariant brackets(cells, number, first, first + span)
+
     step = span / 2
     first = if cells[first + step].number <= number { first + step } else { first }
     span -= step
@@ -224,15 +325,24 @@ inline fn surrounding(cells: [Cell], number: u64) -> (Int, Int) {
   (first, first + span)
 }
 
+spec fn brackets(cells: [Cell], number: u64, first: Int, last: Int) -> Bool {
+  0 <= first <= last < cells.size
+    and (first == 0 or cells[first].number <= number)
+    and (last == cells.size - 1 or number < cells[last].number)
+}
+
 // Says whether all of `cell` is in the region.
 pub inline fn Covering.contains(self, cell: Cell) -> Bool {
-  tested claim result == any ours in @cells { ours.contains(cell) }
+  claim result == any ours in @cells { ours.contains(cell) }
 
   has_container(@cells, cell)
 }
 
 // The same, for any stretch of a covering's cells.
 internal inline fn has_container(cells: [Cell], cell: Cell) -> Bool {
+  proved require is_in_order(cells)
+  claim result == any ours in cells { ours.contains(cell) }
+
   if cells.is_empty() { return false }
   (before, after) = surrounding(cells, cell.number)
   cells[before].contains(cell) | cells[after].contains(cell)
@@ -240,7 +350,7 @@ internal inline fn has_container(cells: [Cell], cell: Cell) -> Bool {
 
 // Says whether any of `cell` is in the region.
 pub inline fn Covering.intersects(self, cell: Cell) -> Bool {
-  tested claim result == any ours in @cells { ours.intersects(cell) }
+  claim result == any ours in @cells { ours.intersects(cell) }
 
   if @cells.is_empty() { return false }
   (before, after) = surrounding(@cells, cell.number)

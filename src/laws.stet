@@ -23,6 +23,13 @@ pub proof fn ranges_are_nested(cell: Cell, other: Cell) {
   claim cell.range_first() <= other.range_first() and other.range_last() <= cell.range_last()
 }
 
+pub proof fn ranges_are_nested_or_apart(a: Cell, b: Cell) {
+  claim a.contains(b)
+    or b.contains(a)
+    or a.range_last() < b.range_first()
+    or b.range_last() < a.range_first()
+}
+
 pub proof fn children_divide_their_parent(cell: Cell) {
   claim if cell.children() is some([a, b, c, d]) {
     a.range_first() == cell.range_first()
@@ -31,6 +38,12 @@ pub proof fn children_divide_their_parent(cell: Cell) {
       and c.range_last() + 2 == d.range_first()
       and d.range_last() == cell.range_last()
   }
+}
+
+pub proof fn siblings_are_evenly_spaced(last: Cell) {
+  claim if last.parent() is some(parent) and parent.children() is some([a, _, _, d]) and d == last {
+    last.number -% a.number == 6 *% last.marker()
+  } by bits
 }
 
 pub proof fn a_child_knows_its_parent(cell: Cell, digit: Int) {
