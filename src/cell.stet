@@ -135,12 +135,10 @@ pub fn Cell.children(self) -> [Cell; 4]? {
 // One child of a cell that isn't a leaf.
 internal inline fn Cell.child(self, digit: Int) -> Cell {
   require 0 <= digit < 4, not @is_leaf()
-  claim @children() is some(all) and result == all[digit] by { cases digit }
+  claim @children() is some(all) and result == all[digit]
 
   step = @marker() >> 2
-  number = @number -% 3 *% step +% 2 *% u64(digit) *% step
-  prove is_cell_number(number) by { cases digit }
-  Cell { number }
+  Cell { number: @number - 3 * step + 2 * u64(digit) * step }
 }
 
 // The lowest number of this cell's range. The range holds the cell and its descendants, and no

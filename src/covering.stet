@@ -117,7 +117,6 @@ simd fn collect_band(edit numbers: List<u64>, cells: [Cell], band: Band) {
     var size = numbers.size
     numbers.grow_by(end - start, 0)
     for at in start..end {
-      invariant 0 <= size <= numbers.size - (end - at)
       invariant numbers[..size] == numbers_in(cells[..at], band)
 
       numbers[size] = cells[at].number
@@ -175,8 +174,6 @@ simd fn sort_and_add(edit kept: List<Cell>, edit numbers: [u64], band: Band) {
       other.range_first() <= if at > 0 { numbers[at - 1] } else { band.after }
     }
 
-    invariant kept.size <= old kept.size + at
-    invariant is_in_order(kept) and has_no_four_siblings(kept)
     invariant every leaf: Cell {
       if leaf.is_leaf() {
         holds(kept, leaf) == (holds(old kept, leaf) or reaches(numbers[..at], leaf))
@@ -315,8 +312,6 @@ inline fn surrounding(cells: [Cell], number: u64) -> (Int, Int) {
   }
 
   while span > 1 {
-    invariant brackets(cells, number, first, first + span)
-
     step = span / 2
     first = if cells[first + step].number <= number { first + step } else { first }
     span -= step

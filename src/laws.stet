@@ -49,7 +49,7 @@ pub proof fn siblings_are_evenly_spaced(last: Cell) {
 pub proof fn a_child_knows_its_parent(cell: Cell, digit: Int) {
   require 0 <= digit < 4
 
-  claim if cell.children() is some(children) { children[digit].parent() == cell } by { cases digit }
+  claim if cell.children() is some(children) { children[digit].parent() == cell }
 }
 
 pub proof fn stepping_back_returns(cell: Cell, side: Side) {
