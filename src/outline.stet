@@ -9,20 +9,25 @@ import ./grid
 pub type Outline {
   circle: Circle,
 
-  // A circle has either an ellipse for each face that it touches, or if it's too large, a Cap.
+  // Unless it's large, a circle has an ellipse for each face that it touches.
+  is_large: Bool,
   ellipses: [Ellipse; 8] = [ellipse.unused; 8],
-  large: Cap? = none,
+
+  // Most searches never need this, so it's made on first use.
+  cap: Cap? = none,
 }
 
 // A cell that's partly in the circle. `children` is none if they were too close to call.
 pub data Piece { cell: Cell, level: Level, depths: Depths, children: Overlaps? }
 
-pub inline fn Outline.new(circle: Circle) -> Outline { Outline { circle } }
+pub inline fn Outline.new(circle: Circle) -> Outline {
+  Outline { circle, is_large: circle.angle() > ellipse.max_angle }
+}
 
 // The smallest cell that holds the whole circle, and is no finer than `finest_level`. Returns none
 // if the circle is large, or reaches a seam, and then the caller has to call `visit_faces`.
 pub inline fn Outline.visit_enclosing_cell(edit self, finest_level: Level) -> Cell? {
-  if @circle.angle() > ellipse.max_angle { return none }
+  if @is_large { return none }
 
   toward = @circle.center.direction()
   face = Int(grid.face_toward(toward))
@@ -33,13 +38,11 @@ pub inline fn Outline.visit_enclosing_cell(edit self, finest_level: Level) -> Ce
 
 // Says how the circle overlaps each face, and gets ready to measure in those.
 pub simd fn Outline.visit_faces(edit self) -> [Overlap; 8] {
-  cap = @circle.cap()
-  if @circle.angle() > ellipse.max_angle { @large = cap }
-
+  cap = @made_cap()
   var overlaps = [Overlap.outside; 8]
   for face in 0..8 {
     overlaps[face] = cap.mirrored(face).overlap(Cell.from_face(face).triangle())
-    if overlaps[face] == :partly and @large is none {
+    if overlaps[face] == :partly and not @is_large {
       @ellipses[face] = Ellipse(grid.mirrored(@circle.center.direction(), face), @circle.angle())
     }
   }
@@ -56,12 +59,18 @@ pub inline fn Outline.piece(self, cell: Cell) -> Piece {
   Piece { cell, level, depths, children: @measure(cell, depths, level + 1).under(3) }
 }
 
-pub inline fn Outline.children(self, piece: Piece) -> Overlaps {
-  piece.children else exact_children(@circle, @large, piece.cell)
+pub inline fn Outline.children(edit self, piece: Piece) -> Overlaps {
+  piece.children else @exact_children(piece.cell)
 }
 
-simd fn exact_children(circle: Circle, large: Cap?, parent: Cell) -> Overlaps {
-  (large else circle.cap()).mirrored(parent.face()).child_overlaps(parent.triangle())
+simd fn Outline.exact_children(edit self, parent: Cell) -> Overlaps {
+  @made_cap().mirrored(parent.face()).child_overlaps(parent.triangle())
+}
+
+inline fn Outline.made_cap(edit self) -> Cap {
+  cap = @cap else @circle.cap()
+  @cap = cap
+  cap
 }
 
 // A split needs the overlaps of each child's children, and they all fit in one vector.
@@ -70,7 +79,7 @@ pub inline fn Outline.grandchildren(self, piece: Piece) -> Grandchildren {
 }
 
 inline fn Outline.measure(self, cell: Cell, depths: Depths, level: Int) -> Grandchildren {
-  if @large is not none { return ellipse.unmeasured }
+  if @is_large { return ellipse.unmeasured }
   @ellipses[cell.face()].grandchildren(depths, F32(widths[level]))
 }
 

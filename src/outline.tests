@@ -3,7 +3,9 @@ import random
 import ./helpers { Disk, Place, angle_to_cell, any_circle, any_point }
 import ./point { earth_radius }
 
-fn by_cap(circle: Circle, parent: Cell) -> Overlaps { exact_children(circle, none, parent) }
+fn by_cap(circle: Circle, parent: Cell) -> Overlaps {
+  circle.cap().mirrored(parent.face()).child_overlaps(parent.triangle())
+}
 
 // Walks from each face that the circle's edge is on down to a leaf, by random steps along the edge.
 // Returns how many of the answers came from an ellipse.
