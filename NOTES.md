@@ -1,6 +1,9 @@
 # Notes
 
 ## Open questions
+- **May `Covering` have a private field?** We say no, since a caller's pattern `Covering { cells }`
+  would stop compiling. So the index is a type of its own, `IndexedCovering`, which a caller has to
+  ask for. With such a field, a large covering could be indexed with no change to any other caller.
 - **What if no covering fits the budget?** A cell lies in one face, so a circle that touches three
   faces needs three cells. SPEC.md lets us neither go over the budget nor leave part of the circle
   out, so `cover` fails, and says how many cells it needs. A budget of 8 or more never fails.
@@ -14,7 +17,8 @@
 4. A covering never leaves out part of my circle, however tight the budget.
 5. A covering never has more cells than my budget, and a tighter budget only makes it coarser.
 6. A covering is sorted, has no overlaps, and has a parent in place of any four siblings.
-7. A covering says that it contains a cell exactly when it holds all of that cell.
+7. A covering says that it contains a cell exactly when it holds all of that cell, with an index or
+   without one.
 
 ## Other rules
 - People store cell numbers, so the layout, and the cell that a point gets, must not change.

@@ -36,10 +36,14 @@ demo/main.stet searches a sorted list of landmarks that way.
 | Test ancestry | `contains(other)`, `intersects(other)`, `range_first()`, `range_last()` |
 | Get a covering | `cover(Circle(center, meters), budget, finest_level = 30)`, `Covering(cells)` |
 | Use it | `cells`, `contains(cell)`, `intersects(cell)`, `contains_point(point)`, `area()` |
+| Index one that you keep | `IndexedCovering(covering)`, with `contains(cell)`, `contains_point(point)` and `covering` |
 | Measure | `point.distance_to(other)`, `circle.contains(point)` |
 
 - A covering holds more than its circle: on average, 2.1 times the area with 8 cells, 1.4 with 20
   and 1.1 with 100. Test what you find with `circle.contains`.
+- **Index the coverings that you keep and look up often.** Then a lookup seldom reads the cells,
+  which matters once they don't all fit in the cache. It doesn't help for points on the region's
+  very edge. An index adds about 2 bytes for each cell, and takes about 15 ns a cell to build.
 - **A budget of 8 or more always works.** With less, `cover` fails with `BudgetTooSmall { needed }`
   if the circle touches more faces than that. Faces meet at the equator and at longitudes 0, 90,
   180 and -90.
@@ -60,15 +64,28 @@ Cells of one level differ in area by up to 5.2 times, and are largest in the mid
 
 ## Speed
 
-From bench/main.stet, on one core of a shared Xeon:
+Times are on one core of a shared Xeon, and vary by a quarter from run to run. From bench/main.stet:
 
 | Call | Time |
 |-|-|
-| `Cell.contains`, `parent` | 2 to 3 ns |
-| `neighbors` | 10 ns |
-| `Cell.at` | 50 ns |
-| `Covering.contains`, with a budget of 20, 1,000 or 1,000,000 | 13, 26 or 300 ns |
-| `cover`, with a budget of 8, 20 or 1,000 | 5, 9 or 300 µs |
+| `Cell.contains`, `parent` | 2 ns |
+| `neighbors` | 7 ns |
+| `Cell.at` | 20 ns |
+| `Circle.contains` | 12 ns |
+| `Covering.contains` on the rim, with a budget of 20, 1,000 or 1,000,000 | 9, 16 or 150 ns |
+| `IndexedCovering.contains` on the rim, which is its worst case | 13, 24 or 150 ns |
+| `cover`, with a budget of 8, 20 or 1,000 | 0.9, 2 or 100 µs |
+
+`cover` takes about three times as long for a circle of over 1,270 km, or a budget near a million.
+
+bench/load.stet is a location service's busy spell. It takes 2.7 s, or 1.3 s with `indexed`, in 19 MB:
+
+| Part | Time |
+|-|-|
+| Covering 200 cities, and merging 5,000 circles into 856,000 cells | 0.12 s |
+| 10 million positions, each found and then looked up in three coverings | 2.1 s, or 0.75 s if indexed |
+| Covering 200,000 circles | 0.3 s |
+| Testing 10 million points against them | 0.12 s |
 
 ## What's proved
 
@@ -92,6 +109,10 @@ on or near seams and poles, and circles from a single point to the whole globe.
 - A point is inside its cell, to within 13 nanometers. Neighbors really share a side.
 - **A covering leaves out no part of its circle.** The test measures the distance to every cell
   that was left out.
+- `Cell.at`, `Circle.contains` and `cover` first try a quick estimate, and fall back on the full
+  calculation when that's too close to call. Tests compare their answers with the plain versions in
+  src/plain.tests, and with checksums from the first version.
+- An `IndexedCovering` gives its covering's answers.
 - A smaller budget's covering contains a larger one's, and no cell is finer than `finest_level`.
 - A cell whose leaves are all in a covering is inside one of that covering's cells.
-- `cover` ends, and no call panics. Arithmetic that isn't proved safe is checked at run time.
+- `cover` and building an index end, and no call panics. Arithmetic that isn't proved safe is checked at run time.

@@ -1,6 +1,6 @@
 // Times the package's calls, on places all over the globe.
 
-import globecells { Cell, Circle, Point, cover }
+import globecells { Cell, Circle, IndexedCovering, Point, cover }
 import random
 import extra/timing
 
@@ -29,6 +29,9 @@ fn main() {
     Cell.at(near.center())
   })))
 
+  indexes = coverings.map(covering => IndexedCovering(covering))
+  nearby = timing.inputs(List.filled_by(input_count, _ => point_near(edit rng, city.center, 0.5)))
+
   face = Cell.from_face(2)
   report = timing.run((edit bench) => {
     bench.time("Cell.at", points, point => Cell.at(point))
@@ -36,11 +39,18 @@ fn main() {
     bench.time("Cell.contains", cells, cell => face.contains(cell))
     bench.time("Cell.parent", cells, cell => cell.parent())
     bench.time("Cell.neighbors", cells, cell => cell.neighbors())
+    bench.time("Circle.contains", nearby, point => city.contains(point))
     for i, covering in coverings {
       bench.time(
         "Covering.contains, {covering.cells.size} cells",
         lookups[i],
         cell => covering.contains(cell),
+      )
+
+      bench.time(
+        "IndexedCovering.contains, {covering.cells.size} cells",
+        lookups[i],
+        cell => indexes[i].contains(cell),
       )
     }
 
