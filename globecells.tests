@@ -1,0 +1,53 @@
+// These use the package as a caller does, through the names that it exports.
+
+import ./src/helpers { Disk, all_cells, named }
+
+test "`cover` passes on its circle, budget and finest level" (
+  disk: Disk,
+  extra: u8,
+  finest: Level,
+) {
+  budget = 8 + Int(extra) % 50
+  covering = cover(disk.circle(), budget, finest)
+  expect covering == cover.cover(disk.circle(), budget, finest)
+  expect covering.cells.all(each => each.level() <= finest)
+}
+
+test "a point's covering is its cell at the finest level, which is a leaf unless it's given" {
+  tower = Point(48.8584, 2.2945)
+  finest = each(0..=max_level)
+  expect cover(Circle(tower, 0.0), 100, finest).cells == [Cell.at(tower, finest)]
+  expect cover(Circle(tower, 0.0), 100).cells == [Cell.at(tower, 30)]
+}
+
+test "a refusal says what budget is needed" {
+  expect cover(Circle(Point(-90.0, 0.0), 1.0), 3) fails BudgetTooSmall { needed: 4 }
+}
+
+test "a covering of one cell has its points, and none of its siblings' or neighbors'" {
+  level = each(0..=max_level)
+  only = Cell.at(Point(48.8584, 2.2945), level)
+  covering = Covering([only])
+  indexed = IndexedCovering(covering)
+  siblings = only.parent()?.children() else [only; 4]
+  for other in siblings[..] + only.neighbors()[..] {
+    expect covering.contains_point(other.center()) == (other == only)
+    expect indexed.contains_point(other.center()) == (other == only)
+  }
+}
+
+test "a covering of all but one leaf has every point but that leaf's" {
+  hole = named("5/" + "0123".repeat(7) + "21")
+  var rest = all_cells(0).filter(face => not face.contains(hole)), next = hole
+  while next.parent() is some(parent) {
+    rest.extend((parent.children() else panic("a parent has children")).filter(it => it != next))
+    next = parent
+  }
+
+  covering = Covering(rest)
+  indexed = IndexedCovering(covering)
+  expect not covering.contains_point(hole.center()) and not indexed.contains_point(hole.center())
+  for piece in rest {
+    expect covering.contains_point(piece.center()) and indexed.contains_point(piece.center())
+  }
+}
