@@ -136,6 +136,12 @@ test "a covering is the plain search's, for a circle of any size" (seed: u32) {
   }
 }
 
+// An ellipse that trusted its own center would get this one wrong.
+test "a covering is the plain search's, for a tenth of a millimeter at a leaf's edge" {
+  center = Point(-10.74060062060704, -175.4758786006122)
+  expect_plain_answer(Circle(center, 0.0001259498198494081), 20)
+}
+
 // The plain search shares its geometry with the real one, so this notices a change to both.
 test "coverings are the same as in the first version" {
   var rng = random.new(1), checksum: u64 = 0

@@ -2,7 +2,7 @@ import math { pi }
 import random
 import ./cell { Cell, Level, Side }
 import ./helpers {
-  Path, Place, all_cells, angle_to_cell, any_point, named, plain_corners, point_from,
+  Path, Place, all_cells, angle_to_cell, any_point, named, plain_corners, point_from, turning_point,
 }
 import ./plain
 import ./point { Point, earth_radius }
@@ -99,6 +99,42 @@ test "so does one that's a hair from a leaf's corner" (seed: u32) {
     corner = Cell.at(any_point(edit rng)).corners()[rng.below(3)]
     point = point_from(corner, 10.0.pow(-12.0 - 4.0 * rng.float()), 2.0 * pi * rng.float())
     expect Cell.at(point) == plain.leaf_at(point)
+  }
+}
+
+// The quick positions are over 32 from the exact ones here, and on the other side of an edge.
+test "so does one where the quick way is far out" {
+  point = Point(2.861018793009546, 96.87379070547105)
+  expect Cell.at(point) == plain.leaf_at(point)
+  expect Cell.at(point).number == 3_774_143_109_847_244_557
+}
+
+// How many exact positions there are between a point and the nearest edge of its leaf.
+fn positions_to_edge(point: Point) -> u64 {
+  Vector { x, y, z } = point.direction()
+  sum = x.abs() + y.abs() + z.abs()
+  (first, second) = (position(x.abs() / sum), position((x.abs() + y.abs()) / sum))
+  strip = u64(1) << (position_bits - 30)
+  [first, second - first, second].map(at => min(at % strip, strip - at % strip)).min() else strip
+}
+
+// An angle that's just short of halfway between two of the table's, or just past it.
+fn worst_angle(edit rng: random.Rng, limit: Int) -> F64 {
+  F64(rng.between(-4 * limit, 4 * limit - 1)) / 4.0 + 0.125 + 1e-3 * (rng.float() - 0.5)
+}
+
+test "where the quick way is worst, it gives up well before a leaf's edge" (seed: u32) {
+  var rng = random.new(seed)
+  for _ in 0..10 {
+    (latitude, start) = (worst_angle(edit rng, 89), worst_angle(edit rng, 179))
+    leaf = plain.leaf_at(Point(latitude, start))
+    (edge, _) =
+      turning_point(start, start + 1e-3, east => plain.leaf_at(Point(latitude, east)) == leaf)
+    for step in -20..=20 {
+      point = Point(latitude, edge + 1e-14 * F64(step).powi(3) / 4.0)
+      expect Cell.at(point) == plain.leaf_at(point)
+      if positions_to_edge(point) < 300 { expect quick_leaf_path(point) is none }
+    }
   }
 }
 

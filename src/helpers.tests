@@ -131,3 +131,14 @@ pub fn angle_to_cell(from: Vector, cell: Cell) -> F64 {
 
   if is_inside { 0.0 } else { nearest }
 }
+
+// Halves the way from a value that passes a test to one that doesn't, until they're next to each
+// other. An estimate is likeliest to be wrong there, and a random value never comes so near.
+pub fn turning_point(passing: F64, failing: F64, passes: fn(F64) -> Bool) -> (F64, F64) {
+  var near = passing, far = failing
+  loop {
+    middle = (near + far) / 2.0
+    if middle == near or middle == far { return (near, far) }
+    if passes(middle) { near = middle } else { far = middle }
+  }
+}

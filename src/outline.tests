@@ -1,7 +1,7 @@
 import math { pi }
 import random
-import ./helpers { Disk, Place, angle_to_cell, any_circle, any_point }
-import ./point { earth_radius }
+import ./helpers { Disk, Place, angle_to_cell, any_circle, any_point, point_from, turning_point }
+import ./point { Point, earth_radius }
 
 fn by_cap(circle: Circle, parent: Cell) -> Overlaps {
   circle.cap().mirrored(parent.face()).child_overlaps(parent.triangle())
@@ -66,6 +66,58 @@ test "a circle that only just reaches or misses a cell gets the Cap's answer" (
       }
     }
   }
+}
+
+// The center is from a few nanometers to a cell's width away from one of that cell's corners.
+fn center_near(edit rng: random.Rng, cell: Cell) -> Point {
+  width = min(1.0 / F64(1 << cell.level()), 0.1)
+  angle = width * (1e-15 / width).pow(rng.float() * rng.float())
+  point_from(cell.corners()[rng.below(3)], angle, 2.0 * pi * rng.float())
+}
+
+// Finds the radii at which the Cap changes its mind about some cell's children, and tries those.
+test "an ellipse gives up well before the Cap's answer changes" (place: Place, seed: u32) {
+  var rng = random.new(seed)
+  for around in [place.point(), any_point(edit rng), any_point(edit rng)] {
+    parent = Cell.at(around, min(rng.between(2, 40), max_level - 1))
+    center = center_near(edit rng, parent.child(rng.below(4)))
+    largest = min(8.0 / F64(1 << parent.level()), 0.1999) * earth_radius
+    var radius = 0.0
+    while by_cap(Circle(center, radius), parent) != by_cap(Circle(center, largest), parent) {
+      before = by_cap(Circle(center, radius), parent)
+      (_, radius) = turning_point(radius, largest, r => by_cap(Circle(center, r), parent) == before)
+
+      leeway = 2e-13 * earth_radius + 1e-5 * radius
+      for tried in [max(radius - leeway, 0.0), radius, radius + leeway] {
+        var outline = Outline(Circle(center, tried))
+        if outline.visit_faces()[parent.face()] == :partly {
+          expect outline.piece(parent).children is none
+        }
+      }
+
+      radius = min(radius + leeway, largest)
+    }
+  }
+}
+
+test "a cell stops enclosing a circle well before the Cap says so" (place: Place, seed: u32) {
+  var rng = random.new(seed)
+  for around in [place.point(), any_point(edit rng), any_point(edit rng)] {
+    center = center_near(edit rng, Cell.at(around, min(rng.between(0, 40), max_level)))
+    cell = Cell.at(center, min(rng.between(3, 40), max_level))
+    (radius, _) = turning_point(0.0, earth_radius, r => stays_in(Circle(center, r), cell))
+
+    var outline = Outline(Circle(center, max(radius * (1.0 - 1e-5) - 2e-13 * earth_radius, 0.0)))
+    if outline.visit_enclosing_cell(max_level) is some(enclosing) {
+      expect enclosing.level() < cell.level()
+    }
+  }
+}
+
+fn stays_in(circle: Circle, cell: Cell) -> Bool {
+  cell.neighbors().all(next => {
+    circle.cap().mirrored(next.face()).overlap(next.triangle()) == :outside
+  })
 }
 
 test "the enclosing cell is the only one of its level that the circle touches" (
