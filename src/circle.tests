@@ -1,6 +1,8 @@
 import random
 import ./cell { Cell, Level }
-import ./helpers { Disk, Path, Place, all_cells, angle_to_cell, any_circle, named, point_from }
+import ./helpers {
+  Disk, Path, Place, all_cells, angle_to_cell, any_circle, any_point, named, point_from,
+}
 import ./plain
 
 test "a radius below zero, or not a number, is refused" {
@@ -34,6 +36,19 @@ test "a circle's rim is exactly at its radius" (a: Place, b: Place) {
   expect Circle(a.point(), distance).contains(b.point())
   expect Circle(a.point(), distance.nextafter(0.0)).contains(b.point()) == (distance == 0.0)
   expect Circle(a.point(), each(pi * earth_radius, 1e300, F64.infinity())).contains(b.point())
+}
+
+test "so is that of a circle of any size, in any direction" (place: Place, seed: u32) {
+  var rng = random.new(seed)
+  for center in [place.point(), any_point(edit rng)] {
+    for _ in 0..50 {
+      angle = pi * if rng.below(2) == 0 { rng.float() } else { 1e-16.pow(rng.float()) }
+      point = point_from(center, angle, 2.0 * pi * rng.float())
+      distance = center.distance_to(point)
+      expect Circle(center, distance).contains(point)
+      expect Circle(center, distance.nextafter(0.0)).contains(point) == (distance == 0.0)
+    }
+  }
 }
 
 test "a rough sine is as near as `contains` needs" {
@@ -91,6 +106,18 @@ test "a circle that only just reaches a cell overlaps it" (place: Place, path: P
     expect overlap_of(Circle(center, reach), cell) != :outside
     check_overlap(Circle(center, reach * 0.999), cell)
   }
+}
+
+// The margin is 0.64 micrometers. At a side, the sine's adds 0.064 divided by the radius's cosine.
+test "a cell is touched from 0.63 micrometers away, and not from 0.72" (seed: u32, level: Level) {
+  var rng = random.new(seed)
+  center = any_point(edit rng)
+  cell = Cell.at(center, max(level, 3)).neighbor(:x).neighbor(:y).neighbor(:z)
+  reach = angle_to_cell(center.direction(), cell) * earth_radius
+  if reach < 1e-6 { return }
+
+  expect overlap_of(Circle(center, reach - 0.63e-6), cell) == :partly
+  expect overlap_of(Circle(center, reach - 0.72e-6), cell) == :outside
 }
 
 test "the margin isn't rounded away when a circle is nearly half the globe" {

@@ -29,6 +29,11 @@ test "the eight faces have everything in them" (path: Path) {
   expect globe.contains(path.cell()) and globe.contains_point(path.cell().center())
 }
 
+test "a covering's area counts each place once" {
+  expect Covering([]).area() == 0.0
+  expect (covering_of("0/ 0/12 5/ 5/").area() / (510_065_881e6 / 4.0)).is_near(1.0, 1e-9)
+}
+
 // The model of a region is the set of its smallest cells' names, three levels below some root.
 fn smallest_in(name: Str, depth: Int) -> List<Text> {
   var names: List<Text> = [name]

@@ -3,6 +3,8 @@ import random
 import ./helpers { Disk, Place, angle_to_cell, any_circle, any_point, point_from, turning_point }
 import ./point { Point, earth_radius }
 
+const largest_angle = 0.9995 * ellipse.max_angle
+
 fn by_cap(circle: Circle, parent: Cell) -> Overlaps {
   circle.cap().mirrored(parent.face()).child_overlaps(parent.triangle())
 }
@@ -30,10 +32,20 @@ fn expect_the_caps_answers(circle: Circle, edit rng: random.Rng) -> Int {
 
 test "an ellipse's answers are the Cap's, all the way down" (disk: Disk, seed: u32) {
   var rng = random.new(seed)
-  largest = Circle(disk.center.point(), 0.1999 * earth_radius)
+  largest = Circle(disk.center.point(), largest_angle * earth_radius)
   for circle in [disk.circle(), any_circle(edit rng), largest] {
     _ = expect_the_caps_answers(circle, edit rng)
   }
+}
+
+// A face's corner is the nearest that it comes to its plane's horizon.
+test "so are those of the largest ellipse, where it only just takes in a face's corner" (
+  seed: u32,
+) {
+  var rng = random.new(seed)
+  away = largest_angle * (1.0 - 0.1 * rng.float().powi(4))
+  center = point_from(Point(0.0, 0.0), away, pi / 4.0 + pi / 2.0 * F64(rng.below(4)))
+  _ = expect_the_caps_answers(Circle(center, largest_angle * earth_radius), edit rng)
 }
 
 test "an ellipse answers for most cells, until they're far smaller than it is" {
@@ -81,7 +93,7 @@ test "an ellipse gives up well before the Cap's answer changes" (place: Place, s
   for around in [place.point(), any_point(edit rng), any_point(edit rng)] {
     parent = Cell.at(around, min(rng.between(2, 40), max_level - 1))
     center = center_near(edit rng, parent.child(rng.below(4)))
-    largest = min(8.0 / F64(1 << parent.level()), 0.1999) * earth_radius
+    largest = min(8.0 / F64(1 << parent.level()), largest_angle) * earth_radius
     var radius = 0.0
     while by_cap(Circle(center, radius), parent) != by_cap(Circle(center, largest), parent) {
       before = by_cap(Circle(center, radius), parent)
