@@ -1,5 +1,7 @@
 // Regions of the globe, as sorted lists of cells.
 
+part proofs/covering
+
 import sorted/numbers { sort_u64s }
 import ./cell { Cell }
 import ./laws
@@ -34,8 +36,20 @@ spec fn are_siblings(a: Cell, b: Cell, c: Cell, d: Cell) -> Bool {
     and all[3] == d
 }
 
-spec fn holds(cells: [Cell], leaf: Cell) -> Bool {
+internal spec fn holds(cells: [Cell], leaf: Cell) -> Bool {
   any cell in cells { cell.contains(leaf) }
+}
+
+internal spec fn holds_all_of(cells: [Cell], cell: Cell) -> Bool {
+  every leaf: Cell {
+    if leaf.is_leaf() and cell.contains(leaf) { holds(cells, leaf) }
+  }
+}
+
+spec fn holds_some_of(cells: [Cell], cell: Cell) -> Bool {
+  any leaf: Cell {
+    leaf.is_leaf() and cell.contains(leaf) and holds(cells, leaf)
+  }
 }
 
 // The region that some cells make up. They can be in any order, and can overlap or repeat.
@@ -329,7 +343,9 @@ spec fn brackets(cells: [Cell], number: u64, first: Int, last: Int) -> Bool {
 // Says whether all of `cell` is in the region.
 pub inline fn Covering.contains(self, cell: Cell) -> Bool {
   claim result == any ours in @cells { ours.contains(cell) }
+  claim result == holds_all_of(@cells, cell)
 
+  proof a_whole_cell_is_in_one_piece(@cells, cell)
   has_container(@cells, cell)
 }
 
@@ -346,14 +362,20 @@ internal inline fn has_container(cells: [Cell], cell: Cell) -> Bool {
 // Says whether any of `cell` is in the region.
 pub inline fn Covering.intersects(self, cell: Cell) -> Bool {
   claim result == any ours in @cells { ours.intersects(cell) }
+  claim result == holds_some_of(@cells, cell)
 
+  proof intersecting_is_sharing_a_leaf(@cells, cell)
   if @cells.is_empty() { return false }
   (before, after) = surrounding(@cells, cell.number)
   @cells[before].intersects(cell) | @cells[after].intersects(cell)
 }
 
 // To test one point against several coverings, find its cell once, and use `contains`.
-pub fn Covering.contains_point(self, point: Point) -> Bool { @contains(Cell.at(point)) }
+pub fn Covering.contains_point(self, point: Point) -> Bool {
+  claim result == holds(@cells, Cell.leaf_at(point))
+
+  @contains(Cell.at(point))
+}
 
 // In square meters.
 pub fn Covering.area(self) -> F64 { @cells.sum(cell => cell.area()) }

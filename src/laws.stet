@@ -52,6 +52,20 @@ pub proof fn a_child_knows_its_parent(cell: Cell, digit: Int) {
   claim if cell.children() is some(children) { children[digit].parent() == cell }
 }
 
+pub proof fn what_holds_a_child_and_more_holds_its_parent(cell: Cell, digit: Int, other: Cell) {
+  require 0 <= digit < 4
+
+  claim if cell.children() is some(children) and other.contains(children[digit]) {
+    other == children[digit] or other.contains(cell)
+  }
+}
+
+pub spec fn first_leaf(cell: Cell) -> Cell {
+  claim result.is_leaf() and cell.contains(result) and result.number == cell.range_first()
+
+  Cell.from_number(cell.range_first()) else cell
+}
+
 pub proof fn stepping_back_returns(cell: Cell, side: Side) {
   claim cell.neighbor(side).neighbor(side) == cell
 }
@@ -84,6 +98,6 @@ pub proof fn the_cells_of_a_point_are_nested(point: Point, coarse: Level, fine: 
   }
 }
 
-proof fn a_descendant_is_finer(cell: Cell, other: Cell) {
+pub proof fn a_descendant_is_finer(cell: Cell, other: Cell) {
   claim if cell.contains(other) and other != cell { other.level() > cell.level() } by bits
 }
