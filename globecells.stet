@@ -32,6 +32,11 @@ pub fn cover(circle: Circle, budget: Int, finest_level: Level = max_level) -> Co
     fails BudgetTooSmall {
   claim if succeeds { result.cells.size <= budget }
   claim if budget >= 8 { succeeds }
+  claim if succeeds {
+    every each in result.cells { each.level() <= finest_level }
+  }
+
+  claim terminates
 
   cover.cover(circle, budget, finest_level)
 }

@@ -20,6 +20,7 @@
 //    x_____V_____y
 
 import ./grid { Triangle }
+import ./laws
 import ./point { Point, earth_radius }
 import ./vector { Vector }
 
@@ -136,6 +137,9 @@ pub fn Cell.children(self) -> [Cell; 4]? {
 internal inline fn Cell.child(self, digit: Int) -> Cell {
   require 0 <= digit < 4, not @is_leaf()
   claim @children() is some(all) and result == all[digit]
+  claim result.level() == @level() + 1 and @contains(result) by {
+    laws.a_child_knows_its_parent(self, digit)
+  }
 
   step = @marker() >> 2
   Cell { number: @number - 3 * step + 2 * u64(digit) * step }

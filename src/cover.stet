@@ -27,6 +27,11 @@ pub simd fn cover(circle: Circle, budget: Int, finest_level: Level = max_level) 
     fails BudgetTooSmall {
   claim if succeeds { result.cells.size <= budget }
   claim if budget >= 8 { succeeds }
+  claim if succeeds {
+    every each in result.cells { each.level() <= finest_level }
+  }
+
+  claim terminates
 
   var search = Search { outline: Outline(circle), finest_level }
   search.settled.reserve(budget.clamp(0, 256))
@@ -39,15 +44,26 @@ pub simd fn cover(circle: Circle, budget: Int, finest_level: Level = max_level) 
 
   if search.size() > budget { fail BudgetTooSmall { needed: search.size() } }
 
+  spec var before = search
   while search.candidates.pop(gains_more) is some(best) {
-    invariant search.size() <= budget
+    invariant identical(before, search)
+    invariant search.size() <= budget and search.keeps_to(finest_level)
+    decreases search.work_left()
 
     if best.children.touched.count_ones() > budget - search.size() {
       search.settled.push(best.cell.number)
       break
     }
 
+    proof permutation_sum(
+      search.candidates.items() + [best],
+      before.candidates.items(),
+      each => work_at(each.cell.level()),
+    )
+    prove search.work_left() + work_at(best.cell.level()) == before.work_left()
     search.split(best)
+    prove search.work_left() < before.work_left()
+    spec before = search
   }
 
   search.finish()
@@ -68,11 +84,36 @@ fn gains_more(a: Candidate, b: Candidate) -> Bool { a.rank > b.rank }
 
 fn Search.size(self) -> Int { @settled.size + @candidates.size }
 
+// No cell is finer than `finest`, and each candidate can still be split.
+spec fn Search.keeps_to(self, finest: Int) -> Bool {
+  @finest_level == finest
+    and (every number in @settled {
+      Cell.from_number(number) is some(each) and each.level() <= finest
+    })
+    and every each in @candidates.items() { each.cell.level() < finest }
+}
+
+// A split lowers this, since a cell counts for more than its four children together.
+spec fn Search.work_left(self) -> Int {
+  claim result >= 0
+
+  @candidates.items().sum(each => work_at(each.cell.level()))
+}
+
+spec fn work_at(level: Int) -> Int {
+  decreases max_level - level
+  claim result > 0
+
+  if level >= max_level { 1 } else { 4 * work_at(level + 1) + 1 }
+}
+
 simd fn Search.add_faces(edit self) {
+  proved require @keeps_to(@finest_level)
+  claim @keeps_to(old @finest_level)
   claim @size() <= (old self).size() + 8
 
   for face, overlap in @outline.visit_faces() {
-    invariant @size() <= (old self).size() + face
+    invariant @size() <= (old self).size() + face and @keeps_to(old @finest_level)
 
     match overlap {
       :outside => {}
@@ -83,6 +124,9 @@ simd fn Search.add_faces(edit self) {
 }
 
 inline fn Search.split(edit self, parent: Candidate) {
+  proved require @keeps_to(@finest_level) and parent.cell.level() < @finest_level
+  claim @keeps_to(old @finest_level)
+  claim @work_left() < (old self).work_left() + work_at(parent.cell.level())
   claim @size() <= (old self).size() + parent.children.touched.count_ones()
 
   Candidate { cell, depths, children, .. } = parent
@@ -92,6 +136,7 @@ inline fn Search.split(edit self, parent: Candidate) {
   while inside != 0 {
     invariant @size() + inside.count_ones() + children.partly.count_ones()
       <= (old self).size() + children.touched.count_ones()
+    invariant @keeps_to(old @finest_level)
 
     @settled.push(cell.child(inside.trailing_zeros()).number)
     inside &= inside - 1
@@ -100,6 +145,9 @@ inline fn Search.split(edit self, parent: Candidate) {
   var partly: u8 = children.partly
   while partly != 0 {
     invariant @size() + partly.count_ones() <= (old self).size() + children.touched.count_ones()
+    invariant @keeps_to(old @finest_level) and partly < 16
+    invariant @work_left()
+      <= (old self).work_left() + (4 - partly.count_ones()) * work_at(piece.level + 1)
 
     @add(piece.child(partly.trailing_zeros(), grandchildren))
     partly &= partly - 1
@@ -108,10 +156,16 @@ inline fn Search.split(edit self, parent: Candidate) {
 
 // Adds at most one cell, which holds all of the circle that's in `start`.
 inline fn Search.add(edit self, start: Piece) {
+  proved require @keeps_to(@finest_level) and start.level == start.cell.level() <= @finest_level
+  claim @keeps_to(old @finest_level)
+  claim @work_left() <= (old self).work_left() + work_at(start.level)
   claim @size() <= (old self).size() + 1
 
   var piece = start
   while piece.level < @finest_level {
+    invariant piece.level == piece.cell.level() <= @finest_level
+    invariant work_at(piece.level) <= work_at(start.level)
+
     children = @outline.children(piece)
     touched = children.touched.count_ones()
     if touched > 1 {
@@ -156,9 +210,14 @@ fn rank_gains() -> [[[u16; 5]; 3]; max_level] {
 }
 
 fn Search.finish(take self) -> Covering {
+  proved require @keeps_to(@finest_level)
   claim result.cells.size <= (old self).size()
+  claim every each in result.cells { each.level() <= old @finest_level }
 
   var numbers = take @settled
   for left in @candidates.unordered() { numbers.push(left.cell.number) }
-  Covering.from_numbers(numbers)
+  spec given = numbers
+  tidy = Covering.from_numbers(numbers)
+  proof covering.tidying_makes_nothing_finer(given, tidy, old @finest_level)
+  tidy
 }

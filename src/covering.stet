@@ -59,6 +59,8 @@ pub fn Covering.new(cells: [Cell]) -> Covering {
     if leaf.is_leaf() { holds(result.cells, leaf) == holds(cells, leaf) }
   }
 
+  claim terminates
+
   from_bands(cells, if cells.size <= 1 << 16 { [] } else { band_ends(cells) })
 }
 
@@ -82,6 +84,8 @@ fn from_bands(cells: [Cell], ends: [u64]) -> Covering {
         holds(kept, leaf) == any cell in cells { cell.number <= done.end and cell.contains(leaf) }
       }
     }
+
+    decreases (max(ends.size - at, 0), u64.max_value() - done.end)
 
     band = Band { after: done.end, end: max(ends.get(at) else u64.max_value(), done.end) }
     collect_band(edit numbers, cells, band)
@@ -160,6 +164,11 @@ spec fn numbers_in(cells: [Cell], band: Band) -> [u64] {
 // The same as `Covering.new`, for a list of cells' numbers that the caller has finished with.
 internal fn Covering.from_numbers(take numbers: List<u64>) -> Covering {
   claim result.cells.size <= old numbers.size
+  claim every leaf: Cell {
+    if leaf.is_leaf() { holds(result.cells, leaf) == reaches(old numbers, leaf) }
+  }
+
+  claim terminates
 
   var kept = List<Cell>()
   kept.reserve(numbers.size)
@@ -198,7 +207,7 @@ simd fn sort_and_add(edit kept: List<Cell>, edit numbers: [u64], band: Band) {
   }
 }
 
-spec fn reaches(numbers: [u64], leaf: Cell) -> Bool {
+internal spec fn reaches(numbers: [u64], leaf: Cell) -> Bool {
   any number in numbers {
     Cell.from_number(number) is some(cell) and cell.contains(leaf)
   }

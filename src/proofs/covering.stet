@@ -76,6 +76,33 @@ proof fn intersecting_is_sharing_a_leaf(cells: [Cell], cell: Cell) {
   }
 }
 
+// Tidying never splits a cell.
+internal proof fn tidying_makes_nothing_finer(numbers: [u64], tidy: Covering, finest: Int) {
+  require every leaf: Cell {
+    if leaf.is_leaf() { holds(tidy.cells, leaf) == reaches(numbers, leaf) }
+  }
+
+  require every number in numbers {
+    Cell.from_number(number) is some(cell) and cell.level() <= finest
+  }
+
+  claim every cell in tidy.cells { cell.level() <= finest } by {
+    leaf = laws.first_leaf(cell)
+    prove holds(tidy.cells, leaf)
+    if numbers.first_where(n => Cell.from_number(n) is some(it) and it.contains(leaf))
+          is some(number)
+        and Cell.from_number(number) is some(given) {
+      prove holds_all_of(tidy.cells, given)
+      a_whole_cell_is_in_one_piece(tidy.cells, given)
+      if tidy.cells.first_where(ours => ours.contains(given)) is some(ours) {
+        laws.ranges_are_nested(ours, given)
+        prove ours == cell
+        laws.a_descendant_is_finer(given, cell)
+      }
+    }
+  }
+}
+
 // A region has just one Covering.
 pub proof fn coverings_with_the_same_leaves_are_equal(a: Covering, b: Covering) {
   require every leaf: Cell {
