@@ -7,6 +7,7 @@ import ./src/circle
 import ./src/cover
 import ./src/covering
 import ./src/indexed
+import ./src/outline
 import ./src/point
 
 pub type Cell = cell.Cell
@@ -34,6 +35,14 @@ pub fn cover(circle: Circle, budget: Int, finest_level: Level = max_level) -> Co
   claim if budget >= 8 { succeeds }
   claim if succeeds {
     every each in result.cells { each.level() <= finest_level }
+  }
+
+  claim if succeeds {
+    every leaf: Cell {
+      if leaf.is_leaf() {
+        result.contains(leaf) or outline.is_judged_outside(circle, finest_level, leaf)
+      }
+    }
   }
 
   claim terminates

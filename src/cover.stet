@@ -5,11 +5,14 @@
 // circle. The budget has no say in the order of the splits, only in when they stop, so a covering
 // for a smaller budget contains the one for a larger.
 
+part proofs/cover
+
 import ./cell { Cell, Level, max_level }
-import ./circle { Circle, Overlaps }
+import ./circle { Circle, Overlap, Overlaps }
 import ./covering { Covering }
 import ./ellipse { Depths }
-import ./outline { Outline, Piece }
+import ./laws
+import ./outline { Outline, Piece, Shape, has_digit, is_judged_outside }
 
 // A cell lies in one face, so a circle needs a cell for each face that it touches. `needed` is the
 // smallest budget that will do, and is never more than 8.
@@ -31,15 +34,23 @@ pub simd fn cover(circle: Circle, budget: Int, finest_level: Level = max_level) 
     every each in result.cells { each.level() <= finest_level }
   }
 
+  claim if succeeds {
+    every leaf: Cell {
+      if leaf.is_leaf() {
+        covering.holds(result.cells, leaf) or is_judged_outside(circle, finest_level, leaf)
+      }
+    }
+  }
+
   claim terminates
 
   var search = Search { outline: Outline(circle), finest_level }
   search.settled.reserve(budget.clamp(0, 256))
   search.candidates.reserve(budget.clamp(0, 256))
   if search.outline.visit_enclosing_cell(finest_level) is some(start) {
-    search.add(search.outline.piece(start))
+    search.add(search.outline.shape.piece(start))
   } else {
-    search.add_faces()
+    search.add_faces(search.outline.visit_faces())
   }
 
   if search.size() > budget { fail BudgetTooSmall { needed: search.size() } }
@@ -48,6 +59,12 @@ pub simd fn cover(circle: Circle, budget: Int, finest_level: Level = max_level) 
   while search.candidates.pop(gains_more) is some(best) {
     invariant identical(before, search)
     invariant search.size() <= budget and search.keeps_to(finest_level)
+    invariant every leaf: Cell {
+      if leaf.is_leaf() {
+        search.keeps(leaf) or is_judged_outside(circle, finest_level, leaf)
+      }
+    }
+
     decreases search.work_left()
 
     if best.children.touched.count_ones() > budget - search.size() {
@@ -93,6 +110,20 @@ spec fn Search.keeps_to(self, finest: Int) -> Bool {
     and every each in @candidates.items() { each.cell.level() < finest }
 }
 
+// The leaf is in a settled cell, or in a candidate, unless it's yet to be ruled out there.
+spec fn Search.keeps(self, leaf: Cell) -> Bool {
+  covering.reaches(@settled, leaf)
+    or any each in @candidates.items() { wants(@outline.shape, each.piece(), leaf) }
+}
+
+spec fn wants(shape: Shape, piece: Piece, leaf: Cell) -> Bool {
+  piece.cell.contains(leaf) and not shape.rules_out(piece, leaf)
+}
+
+inline fn Candidate.piece(self) -> Piece {
+  Piece { cell: @cell, level: @cell.level(), depths: @depths, children: @children }
+}
+
 // A split lowers this, since a cell counts for more than its four children together.
 spec fn Search.work_left(self) -> Int {
   claim result >= 0
@@ -107,17 +138,28 @@ spec fn work_at(level: Int) -> Int {
   if level >= max_level { 1 } else { 4 * work_at(level + 1) + 1 }
 }
 
-simd fn Search.add_faces(edit self) {
+simd fn Search.add_faces(edit self, overlaps: [Overlap; 8]) {
   proved require @keeps_to(@finest_level)
   claim @keeps_to(old @finest_level)
   claim @size() <= (old self).size() + 8
+  claim every leaf: Cell {
+    if leaf.is_leaf() {
+      @keeps(leaf) or @outline.shape.rules_out_on_face(overlaps[leaf.face()], leaf)
+    }
+  }
 
-  for face, overlap in @outline.visit_faces() {
+  for face, overlap in overlaps {
     invariant @size() <= (old self).size() + face and @keeps_to(old @finest_level)
+    invariant every leaf: Cell {
+      if leaf.is_leaf() and leaf.face() < face {
+        @keeps(leaf) or @outline.shape.rules_out_on_face(overlaps[leaf.face()], leaf)
+      }
+    }
 
+    proof laws.a_face_holds_its_cells(face)
     match overlap {
       :outside => {}
-      :partly => @add(@outline.piece(Cell.from_face(face)))
+      :partly => @add(@outline.shape.piece(Cell.from_face(face)))
       :inside => @settled.push(Cell.from_face(face).number)
     }
   }
@@ -127,17 +169,37 @@ inline fn Search.split(edit self, parent: Candidate) {
   proved require @keeps_to(@finest_level) and parent.cell.level() < @finest_level
   claim @keeps_to(old @finest_level)
   claim @work_left() < (old self).work_left() + work_at(parent.cell.level())
+  claim every leaf: Cell {
+    if leaf.is_leaf() and ((old self).keeps(leaf) or wants(@outline.shape, parent.piece(), leaf)) {
+      @keeps(leaf)
+    }
+  }
+
   claim @size() <= (old self).size() + parent.children.touched.count_ones()
 
-  Candidate { cell, depths, children, .. } = parent
-  piece = Piece { cell, level: cell.level(), depths, children }
-  grandchildren = @outline.grandchildren(piece)
+  Candidate { cell, children, .. } = parent
+  piece = parent.piece()
+  grandchildren = @outline.shape.grandchildren(piece)
+  proof a_wanted_leaf_is_in_a_touched_child(@outline.shape, piece, children)
   var inside: u8 = children.touched & ~children.partly
   while inside != 0 {
     invariant @size() + inside.count_ones() + children.partly.count_ones()
       <= (old self).size() + children.touched.count_ones()
     invariant @keeps_to(old @finest_level)
 
+    invariant every leaf: Cell {
+      if leaf.is_leaf()
+          and ((old self).keeps(leaf)
+            or cell.contains(leaf)
+              and has_digit(
+                children.touched & ~children.partly & ~inside,
+                laws.digit_toward(cell, leaf),
+              )) {
+        @keeps(leaf)
+      }
+    }
+
+    proof laws.a_leaf_is_in_one_child(cell, inside.trailing_zeros())
     @settled.push(cell.child(inside.trailing_zeros()).number)
     inside &= inside - 1
   }
@@ -145,11 +207,24 @@ inline fn Search.split(edit self, parent: Candidate) {
   var partly: u8 = children.partly
   while partly != 0 {
     invariant @size() + partly.count_ones() <= (old self).size() + children.touched.count_ones()
-    invariant @keeps_to(old @finest_level) and partly < 16
+    invariant @keeps_to(old @finest_level) and partly < 16 and (partly & ~children.partly) == 0
     invariant @work_left()
       <= (old self).work_left() + (4 - partly.count_ones()) * work_at(piece.level + 1)
 
-    @add(piece.child(partly.trailing_zeros(), grandchildren))
+    invariant every leaf: Cell {
+      if leaf.is_leaf()
+          and ((old self).keeps(leaf)
+            or wants(@outline.shape, piece, leaf)
+              and not has_digit(partly, laws.digit_toward(cell, leaf))) {
+        @keeps(leaf)
+      }
+    }
+
+    digit = partly.trailing_zeros()
+    child = piece.child(digit, grandchildren)
+    proof a_wanted_leaf_goes_to_its_child(@outline.shape, piece, children, digit, child)
+    proof lowest_digit(partly)
+    @add(child)
     partly &= partly - 1
   }
 }
@@ -159,28 +234,46 @@ inline fn Search.add(edit self, start: Piece) {
   proved require @keeps_to(@finest_level) and start.level == start.cell.level() <= @finest_level
   claim @keeps_to(old @finest_level)
   claim @work_left() <= (old self).work_left() + work_at(start.level)
+  claim every leaf: Cell {
+    if leaf.is_leaf() and ((old self).keeps(leaf) or wants(@outline.shape, start, leaf)) {
+      @keeps(leaf)
+    }
+  }
+
   claim @size() <= (old self).size() + 1
 
   var piece = start
   while piece.level < @finest_level {
     invariant piece.level == piece.cell.level() <= @finest_level
     invariant work_at(piece.level) <= work_at(start.level)
+    invariant every leaf: Cell {
+      if leaf.is_leaf() and wants(@outline.shape, start, leaf) {
+        wants(@outline.shape, piece, leaf)
+      }
+    }
 
     children = @outline.children(piece)
+    proof a_wanted_leaf_is_in_a_touched_child(@outline.shape, piece, children)
     touched = children.touched.count_ones()
     if touched > 1 {
       rank = ranks[piece.level][touched - 2][children.partly.count_ones()]
-      @candidates.push(
-        Candidate { cell: piece.cell, depths: piece.depths, children, rank },
-        gains_more,
-      )
+      candidate = Candidate { cell: piece.cell, depths: piece.depths, children, rank }
+      proof keeping_a_verdict_changes_nothing(@outline.shape, piece, candidate)
+      spec before = @candidates.items()
+      @candidates.push(candidate, gains_more)
+      proof permutation_has_same_items(@candidates.items(), before + [candidate])
       return
     }
 
     if touched == 0 { return }
 
     // Shrinking to the only child that's touched costs nothing, so it doesn't wait for its turn.
-    piece = piece.child(children.touched.trailing_zeros(), @outline.grandchildren(piece))
+    digit = children.touched.trailing_zeros()
+    child = piece.child(digit, @outline.shape.grandchildren(piece))
+    proof a_wanted_leaf_goes_to_its_child(@outline.shape, piece, children, digit, child)
+    prove every other in 0..4 { has_digit(children.touched, other) == (other == digit) }
+    prove children.partly == 0 or has_digit(children.partly, digit)
+    piece = child
     if children.partly == 0 { break }
   }
 
@@ -213,6 +306,9 @@ fn Search.finish(take self) -> Covering {
   proved require @keeps_to(@finest_level)
   claim result.cells.size <= (old self).size()
   claim every each in result.cells { each.level() <= old @finest_level }
+  claim every leaf: Cell {
+    if leaf.is_leaf() and (old self).keeps(leaf) { covering.holds(result.cells, leaf) }
+  }
 
   var numbers = take @settled
   for left in @candidates.unordered() { numbers.push(left.cell.number) }

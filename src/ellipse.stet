@@ -142,6 +142,7 @@ fn row(lane: fn(Int) -> F64) -> [F32; 16] {
 
 // The overlaps of a cell's 16 grandchildren, with a bit for each pair of digits.
 pub type Grandchildren { touched: u16, partly: u16, doubted: u16 }
+  claim (@partly & ~@touched) == 0
 
 pub const unmeasured = Grandchildren { touched: 0, partly: 0, doubted: 0xffff }
 

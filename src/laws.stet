@@ -1,6 +1,6 @@
 // Rules about several calls on cells. This file is only here for its proofs.
 
-import ./cell { Cell, Level, Side }
+import ./cell { Cell, Face, Level, Side }
 import ./point { Point }
 
 // A cell's face and digits, with the marker and the zeros cut off.
@@ -58,6 +58,33 @@ pub proof fn what_holds_a_child_and_more_holds_its_parent(cell: Cell, digit: Int
   claim if cell.children() is some(children) and other.contains(children[digit]) {
     other == children[digit] or other.contains(cell)
   }
+}
+
+// Which child of `cell` has a leaf of its in it.
+pub spec fn digit_toward(cell: Cell, leaf: Cell) -> Int {
+  claim 0 <= result < 4
+
+  [a, b, c, _] = cell.children() else return 0
+  if a.contains(leaf) { 0 } else if b.contains(leaf) { 1 } else if c.contains(leaf) { 2 } else { 3 }
+}
+
+pub proof fn a_leaf_is_in_one_child(cell: Cell, digit: Int) {
+  require 0 <= digit < 4
+
+  claim if cell.children() is some(children) {
+    every leaf: Cell {
+      if leaf.is_leaf() {
+        children[digit].contains(leaf)
+          == (cell.contains(leaf) and digit_toward(cell, leaf) == digit)
+      }
+    }
+  }
+
+  children_divide_their_parent(cell)
+}
+
+pub proof fn a_face_holds_its_cells(face: Face) {
+  claim every cell: Cell { Cell.from_face(face).contains(cell) == (cell.face() == face) }
 }
 
 pub spec fn first_leaf(cell: Cell) -> Cell {

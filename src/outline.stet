@@ -5,35 +5,32 @@ import ./cell { Cell, Level, max_level }
 import ./circle { Cap, Circle, Overlap, Overlaps }
 import ./ellipse { Depths, Ellipse, Grandchildren }
 import ./grid
+import ./laws
 
-pub type Outline {
-  circle: Circle,
+// Most searches never need the Cap, so it's made on first use.
+pub type Outline { pub readonly shape: Shape, cap: Cap? = none }
+  claim if @cap is some(made) { identical(made, @shape.circle.cap()) }
 
-  // Unless it's large, a circle has an ellipse for each face that it touches.
-  is_large: Bool,
-  ellipses: [Ellipse; 8] = [ellipse.unused; 8],
-
-  // Most searches never need this, so it's made on first use.
-  cap: Cap? = none,
-}
+// Unless it's large, a circle has an ellipse for each face that it touches.
+pub type Shape { circle: Circle, is_large: Bool, ellipses: [Ellipse; 8] = [ellipse.unused; 8] }
 
 // A cell that's partly in the circle. `children` is none if they were too close to call.
 pub data Piece { cell: Cell, level: Level, depths: Depths, children: Overlaps? }
 
 pub inline fn Outline.new(circle: Circle) -> Outline {
-  Outline { circle, is_large: circle.angle() > ellipse.max_angle }
+  Outline { shape: Shape { circle, is_large: circle.angle() > ellipse.max_angle } }
 }
 
 // The smallest cell that holds the whole circle, and is no finer than `finest_level`. Returns none
 // if the circle is large, or reaches a seam, and then the caller has to call `visit_faces`.
 pub inline fn Outline.visit_enclosing_cell(edit self, finest_level: Level) -> Cell? {
-  if @is_large { return none }
+  if @shape.is_large { return none }
 
-  toward = @circle.center.direction()
+  toward = @shape.circle.center.direction()
   face = Int(grid.face_toward(toward))
-  @ellipses[face] = Ellipse(grid.mirrored(toward, face), @circle.angle())
-  level = try @ellipses[face].enclosing_level()
-  Cell.at(@circle.center, min(level, finest_level))
+  @shape.ellipses[face] = Ellipse(grid.mirrored(toward, face), @shape.circle.angle())
+  level = try @shape.ellipses[face].enclosing_level()
+  Cell.at(@shape.circle.center, min(level, finest_level))
 }
 
 // Says how the circle overlaps each face, and gets ready to measure in those.
@@ -42,8 +39,9 @@ pub simd fn Outline.visit_faces(edit self) -> [Overlap; 8] {
   var overlaps = [Overlap.outside; 8]
   for face in 0..8 {
     overlaps[face] = cap.mirrored(face).overlap(Cell.from_face(face).triangle())
-    if overlaps[face] == :partly and not @is_large {
-      @ellipses[face] = Ellipse(grid.mirrored(@circle.center.direction(), face), @circle.angle())
+    if overlaps[face] == :partly and not @shape.is_large {
+      @shape.ellipses[face] =
+        Ellipse(grid.mirrored(@shape.circle.center.direction(), face), @shape.circle.angle())
     }
   }
 
@@ -51,7 +49,7 @@ pub simd fn Outline.visit_faces(edit self) -> [Overlap; 8] {
 }
 
 // The piece for a cell that's partly in the circle, on a face that has been visited.
-pub inline fn Outline.piece(self, cell: Cell) -> Piece {
+pub inline fn Shape.piece(self, cell: Cell) -> Piece {
   level = cell.level()
   depths = @ellipses[cell.face()].depths_in(cell.triangle())
 
@@ -60,6 +58,8 @@ pub inline fn Outline.piece(self, cell: Cell) -> Piece {
 }
 
 pub inline fn Outline.children(edit self, piece: Piece) -> Overlaps {
+  claim @shape.verdict(piece) == result
+
   piece.children else @exact_children(piece.cell)
 }
 
@@ -68,17 +68,19 @@ simd fn Outline.exact_children(edit self, parent: Cell) -> Overlaps {
 }
 
 inline fn Outline.made_cap(edit self) -> Cap {
-  cap = @cap else @circle.cap()
+  cap = @cap else @shape.circle.cap()
   @cap = cap
   cap
 }
 
 // A split needs the overlaps of each child's children, and they all fit in one vector.
-pub inline fn Outline.grandchildren(self, piece: Piece) -> Grandchildren {
+pub inline fn Shape.grandchildren(self, piece: Piece) -> Grandchildren {
+  claim never panics
+
   @measure(piece.cell, piece.depths, piece.level + 2)
 }
 
-inline fn Outline.measure(self, cell: Cell, depths: Depths, level: Int) -> Grandchildren {
+inline fn Shape.measure(self, cell: Cell, depths: Depths, level: Int) -> Grandchildren {
   if @is_large { return ellipse.unmeasured }
   @ellipses[cell.face()].grandchildren(depths, F32(widths[level]))
 }
@@ -97,3 +99,61 @@ pub inline fn Piece.child(self, digit: Int, grandchildren: Grandchildren) -> Pie
 
 // A cell's width on its face's plane, by level. Measuring can look two levels below a leaf.
 const widths = List.filled_by(max_level + 3, level => 1.0 / F64(1 << level))
+
+// What follows is only for claims. It says which leaves the geometry rules out, whatever the search
+// does with its answers.
+
+// Says whether some cell on the way down to `leaf` is judged to be outside the circle.
+pub spec fn is_judged_outside(circle: Circle, finest_level: Level, leaf: Cell) -> Bool {
+  (shape, start) = first_look(circle, finest_level) else return false
+  match start {
+    :within(cell) => not cell.contains(leaf) or shape.rules_out_below(cell, leaf)
+    :faces(overlaps) => shape.rules_out_on_face(overlaps[leaf.face()], leaf)
+  }
+}
+
+type Start = within(Cell) | faces([Overlap; 8])
+
+// The results of these three are optional so that a proof needn't show that they return.
+fn first_look(circle: Circle, finest_level: Level) -> (Shape, Start)? {
+  var outline = Outline(circle)
+  if outline.visit_enclosing_cell(finest_level) is some(cell) {
+    return (outline.shape, :within(cell))
+  }
+
+  overlaps = outline.visit_faces()
+  (outline.shape, :faces(overlaps))
+}
+
+pub fn Shape.verdict(self, piece: Piece) -> Overlaps? {
+  piece.children
+    else @circle.cap().mirrored(piece.cell.face()).child_overlaps(piece.cell.triangle())
+}
+
+fn Shape.known_piece(self, cell: Cell) -> Piece? { @piece(cell) }
+
+pub spec fn Shape.rules_out_on_face(self, overlap: Overlap, leaf: Cell) -> Bool {
+  overlap == :outside or overlap == :partly and @rules_out_below(Cell.from_face(leaf.face()), leaf)
+}
+
+pub spec fn Shape.rules_out_below(self, cell: Cell, leaf: Cell) -> Bool {
+  @known_piece(cell) is some(piece) and @rules_out(piece, leaf)
+}
+
+// The same, from a piece that has the leaf in it.
+pub spec fn Shape.rules_out(self, piece: Piece, leaf: Cell) -> Bool {
+  decreases max_level - piece.level
+
+  if not (piece.level == piece.cell.level() < max_level) { return false }
+  children = @verdict(piece) else return false
+  digit = laws.digit_toward(piece.cell, leaf)
+  not has_digit(children.touched, digit)
+    or has_digit(children.partly, digit)
+      and @rules_out(piece.child(digit, @grandchildren(piece)), leaf)
+}
+
+pub spec fn has_digit(digits: u8, digit: Int) -> Bool {
+  require 0 <= digit < 4
+
+  ((digits >> digit) & 1) == 1
+}

@@ -16,14 +16,14 @@ fn expect_the_caps_answers(circle: Circle, edit rng: random.Rng) -> Int {
   for face, overlap in outline.visit_faces() {
     if overlap != :partly { continue }
 
-    var piece = outline.piece(Cell.from_face(face))
+    var piece = outline.shape.piece(Cell.from_face(face))
     while piece.level < max_level {
       children = outline.children(piece)
       expect children == by_cap(circle, piece.cell)
       answered += Int(piece.children is not none)
 
       digits = [0, 1, 2, 3].filter(digit => ((children.partly >> digit) & 1) == 1)
-      piece = piece.child(rng.choice(digits) else break, outline.grandchildren(piece))
+      piece = piece.child(rng.choice(digits) else break, outline.shape.grandchildren(piece))
     }
   }
 
@@ -74,7 +74,7 @@ test "a circle that only just reaches or misses a cell gets the Cap's answer" (
         Circle(center, angle * earth_radius * (1.0 + (rng.float() - 0.5) / F64(10.pow(digits))))
       var outline = Outline(circle)
       if outline.visit_faces()[parent.face()] == :partly {
-        expect outline.children(outline.piece(parent)) == by_cap(circle, parent)
+        expect outline.children(outline.shape.piece(parent)) == by_cap(circle, parent)
       }
     }
   }
@@ -103,7 +103,7 @@ test "an ellipse gives up well before the Cap's answer changes" (place: Place, s
       for tried in [max(radius - leeway, 0.0), radius, radius + leeway] {
         var outline = Outline(Circle(center, tried))
         if outline.visit_faces()[parent.face()] == :partly {
-          expect outline.piece(parent).children is none
+          expect outline.shape.piece(parent).children is none
         }
       }
 
