@@ -45,7 +45,32 @@ pub fn cover(circle: Circle, budget: Int, finest_level: Level = max_level) -> Co
     }
   }
 
+  claim if succeeds {
+    every leaf: Cell {
+      if leaf.is_leaf() {
+        result.contains(leaf) == cover.is_left_in(circle, budget, finest_level, leaf)
+      }
+    }
+  }
+
   claim terminates
 
   cover.cover(circle, budget, finest_level)
+}
+
+pub proof fn a_tighter_budget_only_makes_a_covering_coarser(
+  circle: Circle,
+  tighter: Int,
+  budget: Int,
+  finest_level: Level,
+  piece: Cell,
+) {
+  require tighter <= budget
+
+  claim if cover(circle, tighter, finest_level) returns coarse
+      and cover(circle, budget, finest_level) returns fine {
+    if fine.contains(piece) { coarse.contains(piece) }
+  }
+
+  cover.stopping_sooner_loses_nothing(circle, tighter, budget, finest_level)
 }

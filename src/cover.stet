@@ -42,22 +42,23 @@ pub simd fn cover(circle: Circle, budget: Int, finest_level: Level = max_level) 
     }
   }
 
-  claim terminates
-
-  var search = Search { outline: Outline(circle), finest_level }
-  search.settled.reserve(budget.clamp(0, 256))
-  search.candidates.reserve(budget.clamp(0, 256))
-  if search.outline.visit_enclosing_cell(finest_level) is some(start) {
-    search.add(search.outline.shape.piece(start))
-  } else {
-    search.add_faces(search.outline.visit_faces())
+  claim if succeeds {
+    every leaf: Cell {
+      if leaf.is_leaf() {
+        covering.holds(result.cells, leaf) == is_left_in(circle, budget, finest_level, leaf)
+      }
+    }
   }
 
+  claim terminates
+
+  var search = Search(circle, finest_level)
   if search.size() > budget { fail BudgetTooSmall { needed: search.size() } }
 
-  spec var before = search
-  while search.candidates.pop(gains_more) is some(best) {
-    invariant identical(before, search)
+  search.reserve(min(budget, 256))
+  spec first = search
+  prove identical(first_search(circle, finest_level), first)
+  while search.can_split(budget) {
     invariant search.size() <= budget and search.keeps_to(finest_level)
     invariant every leaf: Cell {
       if leaf.is_leaf() {
@@ -65,22 +66,15 @@ pub simd fn cover(circle: Circle, budget: Int, finest_level: Level = max_level) 
       }
     }
 
-    decreases search.work_left()
-
-    if best.children.touched.count_ones() > budget - search.size() {
-      search.settled.push(best.cell.number)
-      break
+    invariant every leaf: Cell {
+      search.ends_up_with(budget, leaf) == first.ends_up_with(budget, leaf)
     }
 
-    proof permutation_sum(
-      search.candidates.items() + [best],
-      before.candidates.items(),
-      each => work_at(each.cell.level()),
-    )
-    prove search.work_left() + work_at(best.cell.level()) == before.work_left()
-    search.split(best)
-    prove search.work_left() < before.work_left()
+    decreases search.work_left()
+
     spec before = search
+    search.split_best()
+    prove identical(before.after_split(), search)
   }
 
   search.finish()
@@ -100,6 +94,14 @@ type Candidate { cell: Cell, depths: Depths, children: Overlaps, rank: u16 }
 fn gains_more(a: Candidate, b: Candidate) -> Bool { a.rank > b.rank }
 
 fn Search.size(self) -> Int { @settled.size + @candidates.size }
+
+inline fn Search.can_split(self, budget: Int) -> Bool {
+  @candidates.peek() is some(best) and @size() - 1 + best.children.touched.count_ones() <= budget
+}
+
+spec fn Search.has(self, leaf: Cell) -> Bool {
+  covering.reaches(@settled, leaf) or any each in @candidates.items() { each.cell.contains(leaf) }
+}
 
 // No cell is finer than `finest`, and each candidate can still be split.
 spec fn Search.keeps_to(self, finest: Int) -> Bool {
@@ -138,6 +140,32 @@ spec fn work_at(level: Int) -> Int {
   if level >= max_level { 1 } else { 4 * work_at(level + 1) + 1 }
 }
 
+// A search that has a cell for each face that the circle touches.
+inline fn Search.new(circle: Circle, finest_level: Level) -> Search {
+  claim result.size() <= 8 and result.keeps_to(finest_level)
+  claim every leaf: Cell {
+    if leaf.is_leaf() {
+      result.keeps(leaf) or is_judged_outside(circle, finest_level, leaf)
+    }
+  }
+
+  var search = Search { outline: Outline(circle), finest_level }
+  search.reserve(32)
+  if search.outline.visit_enclosing_cell(finest_level) is some(start) {
+    search.add(search.outline.shape.piece(start))
+  } else {
+    search.add_faces(search.outline.visit_faces())
+  }
+
+  search
+}
+
+// Makes room for `count` cells of each kind in all.
+inline fn Search.reserve(edit self, count: Int) {
+  @settled.reserve(max(count - @settled.size, 0))
+  @candidates.reserve(max(count - @candidates.size, 0))
+}
+
 simd fn Search.add_faces(edit self, overlaps: [Overlap; 8]) {
   proved require @keeps_to(@finest_level)
   claim @keeps_to(old @finest_level)
@@ -165,6 +193,28 @@ simd fn Search.add_faces(edit self, overlaps: [Overlap; 8]) {
   }
 }
 
+inline fn Search.split_best(edit self) {
+  proved require @keeps_to(@finest_level) and @candidates.size > 0
+  claim @keeps_to(old @finest_level) and @work_left() < (old self).work_left()
+  claim @size() < (old self).size() + (old @candidates).items()[0].children.touched.count_ones()
+  claim every leaf: Cell {
+    if leaf.is_leaf() and (old self).keeps(leaf) { @keeps(leaf) }
+  }
+
+  claim every leaf: Cell {
+    if leaf.is_leaf() and @has(leaf) { (old self).has(leaf) }
+  }
+
+  best = @candidates.pop(gains_more) else panic("there's a candidate")
+  proof permutation_sum(
+    @candidates.items() + [best],
+    (old @candidates).items(),
+    each => work_at(each.cell.level()),
+  )
+  proof permutation_has_same_items(@candidates.items() + [best], (old @candidates).items())
+  @split(best)
+}
+
 inline fn Search.split(edit self, parent: Candidate) {
   proved require @keeps_to(@finest_level) and parent.cell.level() < @finest_level
   claim @keeps_to(old @finest_level)
@@ -173,6 +223,10 @@ inline fn Search.split(edit self, parent: Candidate) {
     if leaf.is_leaf() and ((old self).keeps(leaf) or wants(@outline.shape, parent.piece(), leaf)) {
       @keeps(leaf)
     }
+  }
+
+  claim every leaf: Cell {
+    if leaf.is_leaf() and @has(leaf) { (old self).has(leaf) or parent.cell.contains(leaf) }
   }
 
   claim @size() <= (old self).size() + parent.children.touched.count_ones()
@@ -199,6 +253,10 @@ inline fn Search.split(edit self, parent: Candidate) {
       }
     }
 
+    invariant every leaf: Cell {
+      if leaf.is_leaf() and @has(leaf) { (old self).has(leaf) or cell.contains(leaf) }
+    }
+
     proof laws.a_leaf_is_in_one_child(cell, inside.trailing_zeros())
     @settled.push(cell.child(inside.trailing_zeros()).number)
     inside &= inside - 1
@@ -220,7 +278,12 @@ inline fn Search.split(edit self, parent: Candidate) {
       }
     }
 
+    invariant every leaf: Cell {
+      if leaf.is_leaf() and @has(leaf) { (old self).has(leaf) or cell.contains(leaf) }
+    }
+
     digit = partly.trailing_zeros()
+    proof laws.a_leaf_is_in_one_child(cell, digit)
     child = piece.child(digit, grandchildren)
     proof a_wanted_leaf_goes_to_its_child(@outline.shape, piece, children, digit, child)
     proof lowest_digit(partly)
@@ -240,12 +303,20 @@ inline fn Search.add(edit self, start: Piece) {
     }
   }
 
+  claim every leaf: Cell {
+    if leaf.is_leaf() and @has(leaf) { (old self).has(leaf) or start.cell.contains(leaf) }
+  }
+
   claim @size() <= (old self).size() + 1
 
   var piece = start
   while piece.level < @finest_level {
     invariant piece.level == piece.cell.level() <= @finest_level
     invariant work_at(piece.level) <= work_at(start.level)
+    invariant every leaf: Cell {
+      if leaf.is_leaf() and piece.cell.contains(leaf) { start.cell.contains(leaf) }
+    }
+
     invariant every leaf: Cell {
       if leaf.is_leaf() and wants(@outline.shape, start, leaf) {
         wants(@outline.shape, piece, leaf)
@@ -269,6 +340,7 @@ inline fn Search.add(edit self, start: Piece) {
 
     // Shrinking to the only child that's touched costs nothing, so it doesn't wait for its turn.
     digit = children.touched.trailing_zeros()
+    proof laws.a_leaf_is_in_one_child(piece.cell, digit)
     child = piece.child(digit, @outline.shape.grandchildren(piece))
     proof a_wanted_leaf_goes_to_its_child(@outline.shape, piece, children, digit, child)
     prove every other in 0..4 { has_digit(children.touched, other) == (other == digit) }
@@ -307,7 +379,7 @@ fn Search.finish(take self) -> Covering {
   claim result.cells.size <= (old self).size()
   claim every each in result.cells { each.level() <= old @finest_level }
   claim every leaf: Cell {
-    if leaf.is_leaf() and (old self).keeps(leaf) { covering.holds(result.cells, leaf) }
+    if leaf.is_leaf() { covering.holds(result.cells, leaf) == (old self).has(leaf) }
   }
 
   var numbers = take @settled

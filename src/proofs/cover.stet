@@ -49,3 +49,57 @@ proof fn lowest_digit(digits: u8) {
       == (has_digit(digits, other) and other != digits.trailing_zeros())
   }
 }
+
+// Why a tighter budget is only coarser: every budget makes the same splits, until it stops.
+
+pub spec fn is_left_in(circle: Circle, budget: Int, finest_level: Level, leaf: Cell) -> Bool {
+  first_search(circle, finest_level) is some(search) and search.ends_up_with(budget, leaf)
+}
+
+spec fn Search.ends_up_with(self, budget: Int, leaf: Cell) -> Bool {
+  decreases @work_left()
+
+  if not (@keeps_to(@finest_level) and @can_split(budget)) { return @has(leaf) }
+  @after_split() is some(next) and next.ends_up_with(budget, leaf)
+}
+
+// These two are optional so that a proof needn't show that they return. Neither knows the budget.
+fn first_search(circle: Circle, finest_level: Level) -> Search? { Search(circle, finest_level) }
+
+fn Search.after_split(self) -> Search? {
+  proved require @keeps_to(@finest_level) and @candidates.size > 0
+
+  var next = self
+  next.split_best()
+  next
+}
+
+pub proof fn stopping_sooner_loses_nothing(
+  circle: Circle,
+  tighter: Int,
+  budget: Int,
+  finest_level: Level,
+) {
+  require tighter <= budget
+  claim every leaf: Cell {
+    if leaf.is_leaf() and is_left_in(circle, budget, finest_level, leaf) {
+      is_left_in(circle, tighter, finest_level, leaf)
+    }
+  } by {
+    if first_search(circle, finest_level) is some(search) {
+      splits_only_shrink(search, tighter, budget, leaf)
+    }
+  }
+}
+
+proof fn splits_only_shrink(search: Search, tighter: Int, budget: Int, leaf: Cell) {
+  require tighter <= budget and leaf.is_leaf() and search.ends_up_with(budget, leaf)
+  decreases search.work_left()
+  claim search.has(leaf) and search.ends_up_with(tighter, leaf)
+
+  if search.keeps_to(search.finest_level)
+      and search.can_split(budget)
+      and search.after_split() is some(next) {
+    splits_only_shrink(next, tighter, budget, leaf)
+  }
+}
