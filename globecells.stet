@@ -6,6 +6,7 @@ import ./src/cell
 import ./src/circle
 import ./src/cover
 import ./src/covering
+import ./src/grid
 import ./src/indexed
 import ./src/outline
 import ./src/point
@@ -53,6 +54,8 @@ pub fn cover(circle: Circle, budget: Int, finest_level: Level = max_level) -> Co
     }
   }
 
+  // Finding the center's leaf checks its own floats.
+  claim never panics except [grid.position, grid.leaf_digits]
   claim terminates
 
   cover.cover(circle, budget, finest_level)

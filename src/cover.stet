@@ -11,6 +11,7 @@ import ./cell { Cell, Level, max_level }
 import ./circle { Circle, Overlap, Overlaps }
 import ./covering { Covering }
 import ./ellipse { Depths }
+import ./grid
 import ./laws
 import ./outline { Outline, Piece, Shape, has_digit, is_judged_outside }
 
@@ -51,6 +52,7 @@ pub simd fn cover(circle: Circle, budget: Int, finest_level: Level = max_level) 
   }
 
   claim terminates
+  claim never panics except [grid.position, grid.leaf_digits]
 
   var search = Search(circle, finest_level)
   if search.size() > budget { fail BudgetTooSmall { needed: search.size() } }

@@ -60,6 +60,7 @@ pub fn Covering.new(cells: [Cell]) -> Covering {
   }
 
   claim terminates
+  claim never panics
 
   from_bands(cells, if cells.size <= 1 << 16 { [] } else { band_ends(cells) })
 }
@@ -163,6 +164,7 @@ spec fn numbers_in(cells: [Cell], band: Band) -> [u64] {
 
 // The same as `Covering.new`, for a list of cells' numbers that the caller has finished with.
 internal fn Covering.from_numbers(take numbers: List<u64>) -> Covering {
+  proved require every number in numbers { Cell.from_number(number) is not none }
   claim result.cells.size <= old numbers.size
   claim every leaf: Cell {
     if leaf.is_leaf() { holds(result.cells, leaf) == reaches(old numbers, leaf) }
@@ -181,6 +183,7 @@ simd fn sort_and_add(edit kept: List<Cell>, edit numbers: [u64], band: Band) {
   proved require is_in_order(kept) and has_no_four_siblings(kept)
   proved require every other in kept { other.range_first() <= band.after }
   proved require every number in numbers { band.after <= number <= band.end }
+  proved require every number in numbers { Cell.from_number(number) is not none }
   claim kept.size <= old kept.size + numbers.size
   claim is_in_order(kept) and has_no_four_siblings(kept)
   claim every other in kept { other.range_first() <= band.end }
@@ -353,6 +356,8 @@ spec fn brackets(cells: [Cell], number: u64, first: Int, last: Int) -> Bool {
 pub inline fn Covering.contains(self, cell: Cell) -> Bool {
   claim result == any ours in @cells { ours.contains(cell) }
   claim result == holds_all_of(@cells, cell)
+  claim never panics
+  claim terminates
 
   proof a_whole_cell_is_in_one_piece(@cells, cell)
   has_container(@cells, cell)
@@ -372,6 +377,8 @@ internal inline fn has_container(cells: [Cell], cell: Cell) -> Bool {
 pub inline fn Covering.intersects(self, cell: Cell) -> Bool {
   claim result == any ours in @cells { ours.intersects(cell) }
   claim result == holds_some_of(@cells, cell)
+  claim never panics
+  claim terminates
 
   proof intersecting_is_sharing_a_leaf(@cells, cell)
   if @cells.is_empty() { return false }

@@ -84,7 +84,7 @@ pub fn leaf_digits(direction: Vector) -> u64 {
   spread_bits(x_strip ^ z_strip) | (spread_bits(y_strip ^ z_strip) << 1)
 }
 
-fn position(fraction: F64) -> u64 {
+pub fn position(fraction: F64) -> u64 {
   scaled = (fraction * F64(last_position)).to_int(0, last_position)
   u64(scaled else panic("a part of a unit vector is between 0 and the whole"))
 }

@@ -182,6 +182,8 @@ fn block_level(cells: [Cell]) -> Level {
 // The same as `covering.contains(cell)`.
 pub inline fn IndexedCovering.contains(self, cell: Cell) -> Bool {
   claim result == @covering.contains(cell)
+  claim never panics
+  claim terminates
 
   // The index says nothing of a cell that's larger than a tile.
   if cell.number.trailing_zeros() >= @tile_shift { return @covering.contains(cell) }
@@ -193,6 +195,10 @@ pub inline fn IndexedCovering.contains(self, cell: Cell) -> Bool {
   proof the_entry_decides(self, cell)
   if (entry.partly & bit) == 0 { return (entry.whole & bit) != 0 }
 
+  prove entry.is_true_of(@covering.cells, @starts, @tile_shift)
+  prove entry.block == tile >> 6 and bit == bit_of(tile) and marks(entry.partly, tile)
+  prove 0 <= entry.start_of(tile) < @starts.size
+  prove marked_before(entry.partly, tile) == (entry.partly & (bit - 1)).count_ones()
   at = entry.first_start + (entry.partly & (bit - 1)).count_ones()
   prove at == entry.start_of(tile)
   proof only_a_tiles_cells_matter(@covering.cells, @starts, at, cell, @tile_shift)
