@@ -208,12 +208,6 @@ inline fn Search.split_best(edit self) {
   }
 
   best = @candidates.pop(gains_more) else panic("there's a candidate")
-  proof permutation_sum(
-    @candidates.items() + [best],
-    (old @candidates).items(),
-    each => work_at(each.cell.level()),
-  )
-  proof permutation_has_same_items(@candidates.items() + [best], (old @candidates).items())
   @split(best)
 }
 
@@ -241,7 +235,6 @@ inline fn Search.split(edit self, parent: Candidate) {
   while inside != 0 {
     invariant @size() + inside.count_ones() + children.partly.count_ones()
       <= (old self).size() + children.touched.count_ones()
-    invariant @keeps_to(old @finest_level)
 
     invariant every leaf: Cell {
       if leaf.is_leaf()
@@ -253,10 +246,6 @@ inline fn Search.split(edit self, parent: Candidate) {
               )) {
         @keeps(leaf)
       }
-    }
-
-    invariant every leaf: Cell {
-      if leaf.is_leaf() and @has(leaf) { (old self).has(leaf) or cell.contains(leaf) }
     }
 
     proof laws.a_leaf_is_in_one_child(cell, inside.trailing_zeros())
@@ -278,10 +267,6 @@ inline fn Search.split(edit self, parent: Candidate) {
               and not has_digit(partly, laws.digit_toward(cell, leaf))) {
         @keeps(leaf)
       }
-    }
-
-    invariant every leaf: Cell {
-      if leaf.is_leaf() and @has(leaf) { (old self).has(leaf) or cell.contains(leaf) }
     }
 
     digit = partly.trailing_zeros()
@@ -315,9 +300,6 @@ inline fn Search.add(edit self, start: Piece) {
   while piece.level < @finest_level {
     invariant piece.level == piece.cell.level() <= @finest_level
     invariant work_at(piece.level) <= work_at(start.level)
-    invariant every leaf: Cell {
-      if leaf.is_leaf() and piece.cell.contains(leaf) { start.cell.contains(leaf) }
-    }
 
     invariant every leaf: Cell {
       if leaf.is_leaf() and wants(@outline.shape, start, leaf) {

@@ -77,6 +77,7 @@ fn from_bands(cells: [Cell], ends: [u64]) -> Covering {
   kept.reserve(cells.size)
   var at = 0
   while done.end < u64.max_value() {
+    // What's kept is tidy, and comes from the bands that are done.
     invariant is_in_order(kept) and has_no_four_siblings(kept)
     invariant every other in kept { other.range_first() <= done.end }
     invariant kept.size <= cells.count(cell => cell.number <= done.end)
@@ -91,7 +92,6 @@ fn from_bands(cells: [Cell], ends: [u64]) -> Covering {
     band = Band { after: done.end, end: max(ends.get(at) else u64.max_value(), done.end) }
     collect_band(edit numbers, cells, band)
     sort_and_add(edit kept, edit numbers, band)
-    proof counts_add_up(cells, band)
     (done, at) = (band, at + 1)
   }
 
@@ -106,13 +106,6 @@ inline fn Band.has(self, number: u64) -> Bool {
   claim result == (@after < number <= @end)
 
   number -% @after -% 1 < @end - @after
-}
-
-proof fn counts_add_up(cells: [Cell], band: Band) {
-  claim cells.count(cell => cell.number <= band.end)
-    == cells.count(cell => cell.number <= band.after) + cells.count(cell => band.has(cell.number))
-
-  if cells.size > 0 { counts_add_up(cells[..cells.size - 1], band) }
 }
 
 // Seven numbers, in order, that divide the cells into bands of about the same size.

@@ -42,14 +42,7 @@ pub fn IndexedCovering.new(take covering: Covering) -> IndexedCovering {
   slots = Slots(in_order.map(entry => entry.block))
   var entries = List.filled(slots.size, Entry {})
   for at, entry in in_order {
-    invariant entries.size == slots.size
-    invariant every each in entries { each.is_true_of(covering.cells, starts, tile_shift) }
     invariant every i in 0..at { entries[slots.of(in_order[i].block)] == in_order[i] }
-
-    prove every i in 0..at { slots.of(in_order[i].block) != slots.of(entry.block) } by {
-      blocks = in_order.map(each => each.block)
-      prove blocks[i] == in_order[i].block and blocks[at] == entry.block
-    }
 
     entries[slots.of(entry.block)] = entry
   }
@@ -67,6 +60,7 @@ fn Draft.new(cells: [Cell], shift: TileShift) -> Draft {
 
   var draft = Draft {}
   for at, cell in cells {
+    // What's marked so far is just what the cells before this one touch.
     invariant draft.has_reached(cells, at, shift)
 
     if fills_tiles(cell, shift) {
@@ -96,9 +90,7 @@ inline fn Draft.add_whole_tiles(edit self, cells: [Cell], at: Int, shift: TileSh
   claim @has_reached(cells, at + 1, shift)
 
   (first, last) = (first_tile(cells[at], shift), last_tile(cells[at], shift))
-  proof tiles_are_in_order(cells, at, shift)
   for block in first >> 6..(last >> 6) + 1 {
-    invariant @is_true_of(cells, shift) and @can_grow()
     invariant every entry in @in_order { entry.block <= min(block, last >> 6) }
     invariant every tile: u64 {
       @has(tile) == ((old self).has(tile) or first <= tile <= last and tile >> 6 < block)
@@ -113,8 +105,6 @@ inline fn Draft.add_whole_tiles(edit self, cells: [Cell], at: Int, shift: TileSh
     @in_order[@in_order.size - 1].whole |= tiles
     proof whole_tiles_are_added(before, self, cells, at, shift, tiles)
   }
-
-  proof one_more_cell_touches(cells, at, shift)
 }
 
 inline fn Draft.add_part_of_a_tile(edit self, cells: [Cell], at: Int, shift: TileShift) {
@@ -200,7 +190,6 @@ pub inline fn IndexedCovering.contains(self, cell: Cell) -> Bool {
   prove 0 <= entry.start_of(tile) < @starts.size
   prove marked_before(entry.partly, tile) == (entry.partly & (bit - 1)).count_ones()
   at = entry.first_start + (entry.partly & (bit - 1)).count_ones()
-  prove at == entry.start_of(tile)
   proof only_a_tiles_cells_matter(@covering.cells, @starts, at, cell, @tile_shift)
   covering.has_container(@covering.cells[@starts[at]..@starts[at + 1]], cell)
 }

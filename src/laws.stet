@@ -103,7 +103,7 @@ pub proof fn being_neighbors_is_mutual(a: Cell, b: Cell) {
   // The way back is always across the side of the same name.
   stepping_back_returns(a, :x)
   stepping_back_returns(a, :y)
-  stepping_back_returns(a, :z)
+  stepping_back_returns(a, :z)  // The prover finds this one by itself, but the reason is the same.
 }
 
 pub proof fn the_three_neighbors_differ(cell: Cell) {

@@ -62,7 +62,6 @@ pub proof fn neighbors_share_a_side(cell: Cell, side: Side, axis: Side) {
   if cell.parent() is some(parent) and next.parent() is some(above) {
     neighbors_share_a_side(parent, side, axis)
     a_parent_is_on_the_same_face(cell)
-    a_parent_is_on_the_same_face(next)
     a_step_follows_the_parents(cell, parent, above, side)
     a_step_changes_the_last_digit(cell, side)
     children_share_a_side(
@@ -79,14 +78,7 @@ pub proof fn neighbors_share_a_side(cell: Cell, side: Side, axis: Side) {
 }
 
 proof fn faces_share_a_side(face: Face, side: Side, axis: Side) {
-  claim share(
-    face_corners(face, axis),
-    face_corners(face ^ (1 << Int(side)), axis),
-    side,
-    false,
-  ) by {
-    cases face
-  }
+  claim share(face_corners(face, axis), face_corners(face ^ (1 << Int(side)), axis), side, false)
 }
 
 proof fn children_share_a_side(a: Corners, b: Corners, digit: Int, side: Side, is_one_face: Bool) {
@@ -102,9 +94,7 @@ proof fn children_share_a_side(a: Corners, b: Corners, digit: Int, side: Side, i
     halved(b, digit_across(digit, side, is_one_face)),
     side,
     is_one_face,
-  ) by {
-    cases digit
-  }
+  )
 }
 
 // Says whether a child has a sibling across that side.

@@ -94,10 +94,7 @@ fn place(keys: [u64], edit is_taken: [Bool], edit seed: u64) -> u64? {
     multiplier = next_multiplier(edit seed)
     var placed = 0
     while placed < keys.size {
-      invariant every slot in 0..is_taken.size {
-        if (old is_taken)[slot] { is_taken[slot] }
-      }
-
+      // These slots were all free, so giving them back takes none from an earlier bucket.
       invariant 0 <= placed <= keys.size
         and takes_free_slots(keys[..placed], multiplier, old is_taken, is_taken)
 

@@ -13,8 +13,6 @@ internal proof fn a_whole_cell_is_in_one_piece(cells: [Cell], cell: Cell) {
       if ours.contains(cell) {
         ours.range_first() <= cell.range_first() and cell.range_last() <= ours.range_last()
       }
-    } by {
-      laws.ranges_are_nested(ours, cell)
     }
   } else if holds_all_of(cells, cell) and cell.children() is some([a, b, c, d]) {
     laws.children_divide_their_parent(cell)
@@ -26,7 +24,6 @@ internal proof fn a_whole_cell_is_in_one_piece(cells: [Cell], cell: Cell) {
     a_whole_cell_is_in_one_piece(cells, b)
     a_whole_cell_is_in_one_piece(cells, c)
     a_whole_cell_is_in_one_piece(cells, d)
-    prove holds(cells, a) and holds(cells, b) and holds(cells, c) and holds(cells, d)
     some_child_is_missing(cells, cell)
   }
 }
@@ -52,7 +49,6 @@ proof fn some_child_is_missing(cells: [Cell], parent: Cell) {
     nothing_fits_between(cells, i, j)
     nothing_fits_between(cells, j, k)
     nothing_fits_between(cells, k, l)
-    prove are_siblings(cells[l - 3], cells[l - 2], cells[l - 1], cells[l])
   }
 }
 
@@ -60,9 +56,6 @@ proof fn nothing_fits_between(cells: [Cell], i: Int, j: Int) {
   require is_in_order(cells) and 0 <= i < cells.size and 0 <= j < cells.size
   require cells[i].range_last() + 2 == cells[j].range_first()
   claim j == i + 1
-
-  prove i < j
-  prove cells[i].range_last() + 2 <= cells[i + 1].range_first()
 }
 
 proof fn intersecting_is_sharing_a_leaf(cells: [Cell], cell: Cell) {
@@ -126,7 +119,6 @@ proof fn is_in_both(a: Covering, b: Covering, cell: Cell) {
   claim b.cells.has(cell)
 
   a_whole_cell_is_in_one_piece(b.cells, cell)
-  prove holds(b.cells, cell)
   if b.cells.first_where(theirs => theirs.contains(cell)) is some(theirs) {
     a_whole_cell_is_in_one_piece(a.cells, theirs)
     prove holds(a.cells, theirs)
@@ -149,7 +141,5 @@ proof fn order_settles_the_rest(a: [Cell], b: [Cell], count: Int) {
   if count > 0 {
     at = count - 1
     order_settles_the_rest(a, b, at)
-    if at < a.size and b.find(a[at]) is some(i) { prove i >= at }
-    if at < b.size and a.find(b[at]) is some(i) { prove i >= at }
   }
 }

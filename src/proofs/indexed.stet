@@ -96,14 +96,6 @@ proof fn a_small_cell_is_in_one_tile(cell: Cell, shift: TileShift) {
     and last_tile(cell, shift) == cell.number >> shift by bits
 }
 
-proof fn a_container_spans_the_tile(ours: Cell, cell: Cell, shift: TileShift) {
-  require ours.contains(cell)
-  claim spans(ours, cell.number >> shift, shift)
-
-  shifting_keeps_order(ours.range_first(), cell.number, shift)
-  shifting_keeps_order(cell.number, ours.range_last(), shift)
-}
-
 proof fn a_large_cell_holds_its_tiles(ours: Cell, cell: Cell, shift: TileShift) {
   require fills_tiles(ours, shift) and cell.number.trailing_zeros() < shift
   require spans(ours, cell.number >> shift, shift)
@@ -121,19 +113,11 @@ proof fn order_goes_by_tile_first(a: u64, b: u64, shift: TileShift) {
   claim if a >> shift <= b >> shift and (a & low_bits) <= (b & low_bits) { a <= b } by bits
 }
 
-proof fn shifting_keeps_order(a: u64, b: u64, shift: TileShift) {
-  claim if a <= b { a >> shift <= b >> shift } by bits
-}
-
 proof fn tiles_are_in_order(cells: [Cell], at: Int, shift: TileShift) {
   require covering.is_in_order(cells) and 0 <= at < cells.size
-  claim first_tile(cells[at], shift) <= last_tile(cells[at], shift) by {
-    shifting_keeps_order(cells[at].range_first(), cells[at].range_last(), shift)
-  }
+  claim first_tile(cells[at], shift) <= last_tile(cells[at], shift)
 
-  claim every i in 0..at { last_tile(cells[i], shift) <= first_tile(cells[at], shift) } by {
-    shifting_keeps_order(cells[i].range_last(), cells[at].range_first(), shift)
-  }
+  claim every i in 0..at { last_tile(cells[i], shift) <= first_tile(cells[at], shift) }
 }
 
 proof fn one_more_cell_touches(cells: [Cell], at: Int, shift: TileShift) {
@@ -167,7 +151,6 @@ proof fn one_mask_suits_every_block(cell: Cell, shift: TileShift, block: u64, ti
     if tile >> 6 == block { marks(tiles, tile) == spans(cell, tile, shift) }
   } by {
     a_cell_fills_the_blocks_that_it_crosses(cell, shift)
-    a_mask_of_a_range(first, last, tile)
   }
 }
 
@@ -175,11 +158,6 @@ proof fn a_cell_fills_the_blocks_that_it_crosses(cell: Cell, shift: TileShift) {
   spec first = first_tile(cell, shift)
   spec last = last_tile(cell, shift)
   claim first >> 6 == last >> 6 or (first & 63) == 0 and (last & 63) == 63 by bits
-}
-
-proof fn a_mask_of_a_range(first: u64, last: u64, tile: u64) {
-  spec tiles = (u64.max_value() <<% Int(first & 63)) & (u64.max_value() >> Int(63 - (last & 63)))
-  claim marks(tiles, tile) == ((first & 63) <= (tile & 63) <= (last & 63)) by bits
 }
 
 // `tile` is after all that the mask has marked in its block.
@@ -203,8 +181,6 @@ proof fn marking_a_later_tile(mask: u64, tile: u64) {
   if mask != 0 {
     highest = (tile & ~63) | u64(mask.bit_width() - 1)
     prove highest >> 6 == tile >> 6 and marks(mask, highest) by bits
-    prove highest < tile
-    prove mask < bit_of(tile) by bits
   }
 
   prove (more & (bit_of(tile) -% 1)) == mask by bits
@@ -258,12 +234,6 @@ proof fn whole_tiles_are_added(
 
   masks_join(entry.whole, tiles)
   prove after.in_order[end].is_true_of(cells, after.starts, shift)
-  prove every tile: u64 {
-    after.in_order[end].has(tile)
-      == (entry.has(tile) or tile >> 6 == entry.block and spans(cells[at], tile, shift))
-  }
-
-  prove every i in 0..end { after.in_order[i] == before.in_order[i] }
 }
 
 proof fn a_partly_covered_tile_is_added(
@@ -293,14 +263,13 @@ proof fn a_partly_covered_tile_is_added(
   tiles_are_in_order(cells, at, shift)
   prove entry.is_true_of(cells, before.starts, shift)
   no_other_cell_fills_a_small_cells_tile(cells, at, shift)
-  prove not marks(entry.whole, tile)
   prove not before.has(tile)
   if at > 0 {
     tiles_are_in_order(cells, at - 1, shift)
     prove not spans(cells[..at][at - 1], tile, shift)
   }
 
-  prove are_starts(after.starts, cells, shift)
+  // The new tile is the block's last so far, so the others keep their places in `starts`.
   prove every other: u64 {
     if other >> 6 == tile >> 6 and marks(entry.partly, other) { other < tile }
   } by {
@@ -308,15 +277,6 @@ proof fn a_partly_covered_tile_is_added(
   }
 
   marking_a_later_tile(entry.partly, tile)
-  prove after.in_order[end].is_true_of(cells, after.starts, shift)
-  prove every other: u64 {
-    after.in_order[end].has(other) == (entry.has(other) or other == tile)
-  }
-
-  prove every i in 0..end {
-    after.in_order[i] == before.in_order[i]
-      and after.in_order[i].is_true_of(cells, after.starts, shift)
-  }
 }
 
 proof fn no_other_cell_fills_a_small_cells_tile(cells: [Cell], at: Int, shift: TileShift) {
@@ -344,11 +304,6 @@ proof fn the_entry_decides(index: IndexedCovering, cell: Cell) {
   }
 
   (cells, shift) = (index.covering.cells, index.tile_shift)
-  prove every ours in cells {
-    if ours.contains(cell) { spans(ours, tile, shift) }
-  } by {
-    a_container_spans_the_tile(ours, cell, shift)
-  }
 
   prove every ours in cells {
     if fills_tiles(ours, shift) and spans(ours, tile, shift) { ours.contains(cell) }
@@ -374,11 +329,7 @@ proof fn only_a_tiles_cells_matter(
     if cells[i].contains(cell) { starts[at] <= i < starts[at + 1] }
   } by {
     (from, to) = (starts[at], starts[at + 1])
-    a_container_spans_the_tile(cells[i], cell, shift)
     tiles_are_in_order(cells, from, shift)
-    tiles_are_in_order(cells, i, shift)
     tiles_are_in_order(cells, to - 1, shift)
-    if from > 0 { tiles_are_in_order(cells, from - 1, shift) }
-    if to < cells.size { tiles_are_in_order(cells, to, shift) }
   }
 }

@@ -47,18 +47,6 @@ proof fn order_is_no_matter(
   require are_buckets(buckets, keys, to_bucket, count)
   require is_permutation(reordered, buckets) and is_permutation(keys, reordered_keys)
   claim are_buckets(reordered, reordered_keys, to_bucket, count)
-
-  prove every key in reordered_keys { keys.has(key) } by {
-    permutation_has_same_items(keys, reordered_keys)
-  }
-
-  prove every bucket in reordered { buckets.has(bucket) } by {
-    permutation_has_same_items(reordered, buckets)
-  }
-
-  prove every bucket in buckets { reordered.has(bucket) } by {
-    permutation_has_same_items(reordered, buckets)
-  }
 }
 
 // The keys of these buckets have slots of their own, which are marked as taken.
@@ -108,13 +96,4 @@ proof fn one_more_is_placed(
     to_slot.with_item_at(newest, multiplier),
     after,
   )
-
-  prove every key in keys {
-    if hash(key, to_bucket, count) == newest {
-      buckets[at].has(key)
-    } else {
-      is_in_one_of(buckets[..at + 1], key, to_bucket, count)
-        == is_in_one_of(buckets[..at], key, to_bucket, count)
-    }
-  }
 }
