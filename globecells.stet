@@ -38,6 +38,7 @@ pub fn cover(circle: Circle, budget: Int, finest_level: Level = max_level) -> Co
     every each in result.cells { each.level() <= finest_level }
   }
 
+  // Whatever the budget, only the geometry can leave a place out.
   claim if succeeds {
     every leaf: Cell {
       if leaf.is_leaf() {
@@ -46,6 +47,7 @@ pub fn cover(circle: Circle, budget: Int, finest_level: Level = max_level) -> Co
     }
   }
 
+  // The budget only says when the splitting stops. The law below follows from this.
   claim if succeeds {
     every leaf: Cell {
       if leaf.is_leaf() {

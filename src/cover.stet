@@ -93,53 +93,17 @@ type Search {
 // A cell on the circle's edge, and how its children overlap the circle.
 type Candidate { cell: Cell, depths: Depths, children: Overlaps, rank: u16 }
 
-fn gains_more(a: Candidate, b: Candidate) -> Bool { a.rank > b.rank }
-
-fn Search.size(self) -> Int { @settled.size + @candidates.size }
-
-inline fn Search.can_split(self, budget: Int) -> Bool {
-  @candidates.peek() is some(best) and @size() - 1 + best.children.touched.count_ones() <= budget
-}
-
-spec fn Search.has(self, leaf: Cell) -> Bool {
-  covering.reaches(@settled, leaf) or any each in @candidates.items() { each.cell.contains(leaf) }
-}
-
-// No cell is finer than `finest`, and each candidate can still be split.
-spec fn Search.keeps_to(self, finest: Int) -> Bool {
-  @finest_level == finest
-    and (every number in @settled {
-      Cell.from_number(number) is some(each) and each.level() <= finest
-    })
-    and every each in @candidates.items() { each.cell.level() < finest }
-}
-
-// The leaf is in a settled cell, or in a candidate, unless it's yet to be ruled out there.
-spec fn Search.keeps(self, leaf: Cell) -> Bool {
-  covering.reaches(@settled, leaf)
-    or any each in @candidates.items() { wants(@outline.shape, each.piece(), leaf) }
-}
-
-spec fn wants(shape: Shape, piece: Piece, leaf: Cell) -> Bool {
-  piece.cell.contains(leaf) and not shape.rules_out(piece, leaf)
-}
-
 inline fn Candidate.piece(self) -> Piece {
   Piece { cell: @cell, level: @cell.level(), depths: @depths, children: @children }
 }
 
-// A split lowers this, since a cell counts for more than its four children together.
-spec fn Search.work_left(self) -> Int {
-  claim result >= 0
+fn gains_more(a: Candidate, b: Candidate) -> Bool { a.rank > b.rank }
 
-  @candidates.items().sum(each => work_at(each.cell.level()))
-}
+fn Search.size(self) -> Int { @settled.size + @candidates.size }
 
-spec fn work_at(level: Int) -> Int {
-  decreases max_level - level
-  claim result > 0
-
-  if level >= max_level { 1 } else { 4 * work_at(level + 1) + 1 }
+// The best candidate's children that are touched would take its place.
+inline fn Search.can_split(self, budget: Int) -> Bool {
+  @candidates.peek() is some(best) and @size() - 1 + best.children.touched.count_ones() <= budget
 }
 
 // A search that has a cell for each face that the circle touches.

@@ -24,6 +24,7 @@ pub type IndexedCovering {
   claim @entries.size == @slots.size and @starts.last() == @covering.cells.size
   claim are_starts(@starts, @covering.cells, @tile_shift)
   claim every entry in @entries { entry.is_true_of(@covering.cells, @starts, @tile_shift) }
+  // No tile that the covering touches is missed.
   claim every tile: u64 {
     if touches(@covering.cells, tile, @tile_shift) { @entries[@slots.of(tile >> 6)].has(tile) }
   }

@@ -1,6 +1,46 @@
-// Why a search loses no leaf that the geometry doesn't rule out.
+// What stays true as a search goes on, and why.
 
 part of cover
+
+// The leaf would be in the covering if the search stopped now.
+spec fn Search.has(self, leaf: Cell) -> Bool {
+  covering.reaches(@settled, leaf) or any each in @candidates.items() { each.cell.contains(leaf) }
+}
+
+// No cell is finer than `finest`, and each candidate can still be split.
+spec fn Search.keeps_to(self, finest: Int) -> Bool {
+  @finest_level == finest
+    and (every number in @settled {
+      Cell.from_number(number) is some(each) and each.level() <= finest
+    })
+    and every each in @candidates.items() { each.cell.level() < finest }
+}
+
+// The leaf is in a settled cell, or in a candidate, unless it's yet to be ruled out there.
+spec fn Search.keeps(self, leaf: Cell) -> Bool {
+  covering.reaches(@settled, leaf)
+    or any each in @candidates.items() { wants(@outline.shape, each.piece(), leaf) }
+}
+
+spec fn wants(shape: Shape, piece: Piece, leaf: Cell) -> Bool {
+  piece.cell.contains(leaf) and not shape.rules_out(piece, leaf)
+}
+
+// A split lowers this, since a cell counts for more than its four children together.
+spec fn Search.work_left(self) -> Int {
+  claim result >= 0
+
+  @candidates.items().sum(each => work_at(each.cell.level()))
+}
+
+spec fn work_at(level: Int) -> Int {
+  decreases max_level - level
+  claim result > 0
+
+  if level >= max_level { 1 } else { 4 * work_at(level + 1) + 1 }
+}
+
+// Why a search loses no leaf that the geometry doesn't rule out.
 
 proof fn a_wanted_leaf_is_in_a_touched_child(shape: Shape, piece: Piece, children: Overlaps) {
   require piece.level == piece.cell.level() < max_level and shape.verdict(piece) == children
@@ -52,6 +92,7 @@ proof fn lowest_digit(digits: u8) {
 
 // Why a tighter budget is only coarser: every budget makes the same splits, until it stops.
 
+// Says whether a search still has the leaf when it reaches a split that it has no room for.
 pub spec fn is_left_in(circle: Circle, budget: Int, finest_level: Level, leaf: Cell) -> Bool {
   first_search(circle, finest_level) is some(search) and search.ends_up_with(budget, leaf)
 }
