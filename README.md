@@ -89,30 +89,48 @@ bench/load.stet is a location service's busy spell. It takes 2.7 s, or 1.3 s wit
 
 ## What's proved
 
-These hold for every call that returns.
+These hold for every call that returns. None of them says that any floating point is accurate.
 
+**Cells**
 - A cell's range holds the cell and its descendants, and no other cell. `contains` says just that.
   The four children's ranges divide their parent's leaves, with no gap or overlap.
 - Every cell has three different neighbors of its own level, and is a neighbor of each of them.
+- Neighbors share both ends of their side, across seams too. That's for exact corners, found by
+  halving a face's sides. That `corners()` gives those is only tested.
 - The cells that a point gets at different levels are nested.
+
+**Coverings**
 - A covering is sorted, has no overlaps, and never has four siblings in a row. `Covering(cells)`
-  has exactly the leaves that `cells` has.
-- A covering's `contains` is true exactly when one of its cells contains the given one, and
-  `intersects` when one intersects it.
-- `cover` never goes over its budget, and doesn't refuse a budget of 8 or more.
+  has exactly the leaves that `cells` has, and two coverings with the same leaves are equal.
+- `contains` is true exactly when the covering holds all of a cell's leaves, `intersects` when it
+  holds some, and `contains_point` when it holds the point's leaf.
+- An `IndexedCovering` keeps the covering that it was given, and its `contains` and
+  `contains_point` give that covering's answers.
+- `Covering(cells)`, `intersects` and both kinds of `contains` always end, and never panic.
+
+**`cover`**
+- It never goes over its budget, doesn't refuse a budget of 8 or more, and gives no cell that's
+  finer than `finest_level`.
+- It only leaves out cells that the geometry judged to be outside the circle, however tight the
+  budget. **That those really are outside is only tested.**
+- For one circle and `finest_level`, a smaller budget's covering contains a larger one's.
+- It always ends. It can only panic where `Cell.at` could, in finding the center's leaf.
 
 ## What's only tested
 
-All the geometry is only tested, against a plain model that halves triangles, with points that are
-on or near seams and poles, and circles from a single point to the whole globe.
+The floating point geometry is tested against a plain model that halves triangles, with points that
+are on or near seams and poles, and circles from a single point to the whole globe.
 
-- A point is inside its cell, to within 13 nanometers. Neighbors really share a side.
+- A point is inside its cell, to within 13 nanometers. A cell's corners, center and area are right.
 - **A covering leaves out no part of its circle.** The test measures the distance to every cell
   that was left out.
+- A covering is about as tight as its budget allows, and a budget below 8 is only refused if the
+  circle touches more faces than that.
 - `Cell.at`, `Circle.contains` and `cover` first try a quick estimate, and fall back on the full
   calculation when that's too close to call. Tests compare their answers with the plain versions in
-  src/plain.tests, and with checksums from the first version.
-- An `IndexedCovering` gives its covering's answers.
-- A smaller budget's covering contains a larger one's, and no cell is finer than `finest_level`.
-- A cell whose leaves are all in a covering is inside one of that covering's cells.
-- `cover` and building an index end, and no call panics. Arithmetic that isn't proved safe is checked at run time.
+  src/plain.tests, and those of `Cell.at` and `cover` with checksums from the first version.
+- For `Cell.at` and `cover`, tests also find the very spot where the full calculation's answer
+  changes, and see that the estimate gives up well before it.
+- Building an index ends, doesn't panic, and gives a small one. It tries multipliers until one fits.
+- No other call panics. Arithmetic that isn't proved safe is checked at run time, and so is the
+  range of the floats that `Cell.at` turns into a leaf.
