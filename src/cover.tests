@@ -65,6 +65,13 @@ test "a budget below the number of faces touched is refused" {
   expect cover(Circle(Point(20.0, 180.0), 1.0), 1) fails BudgetTooSmall { needed: 2 }
 }
 
+test "a circle that stops just short of the equator needs no southern cell" {
+  // The center is about a meter from the pole, and the rim stops 25 cm from the equator.
+  center = Point(89.99999, 30.0)
+  circle = Circle(center, center.distance_to(Point(0.0, 30.0)) - 0.25)
+  expect cover(circle, 4).cells == all_cells(0)[..4]
+}
+
 test "a budget of one gives the smallest cell that holds the circle" {
   middle = named("3/1203210")
   expect cover(Circle(middle.center(), 15_000.0), 1).cells == [middle]
