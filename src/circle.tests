@@ -77,11 +77,8 @@ test "a circle can hold all three corners and not the middle" {
   expect overlap_of(Circle(Point(-30.0, -135.0), 19_000_000.0), named("0/")) == :partly
 }
 
-// At a right angle, adding 1e-14 to a sine adds 1.5e-7 to its angle. So a circle that's about half
-// the globe may take in cells that are up to a meter away.
-fn tolerance(angle: F64) -> F64 {
-  if (angle - pi / 2.0).abs() < 0.01 { 1.5e-7 } else { 1e-12 }
-}
+// In radians, for a circle of any size.
+const tolerance = 1.05e-13
 
 fn check_overlap(circle: Circle, cell: Cell) {
   (center, angle) = (circle.center.direction(), circle.radius / earth_radius)
@@ -89,8 +86,8 @@ fn check_overlap(circle: Circle, cell: Cell) {
   farthest = pi - angle_to_cell(center.times(-1.0), cell)
   match overlap_of(circle, cell) {
     :outside => expect nearest > angle + margin / 2.0
-    :partly => expect nearest < angle + tolerance(angle) and farthest > angle - tolerance(angle)
-    :inside => expect farthest < angle + tolerance(angle)
+    :partly => expect nearest < angle + tolerance and farthest > angle - tolerance
+    :inside => expect farthest < angle + tolerance
   }
 }
 
@@ -105,6 +102,7 @@ test "a circle that only just reaches a cell overlaps it" (place: Place, path: P
     reach = angle_to_cell(center.direction(), cell) * earth_radius
     expect overlap_of(Circle(center, reach), cell) != :outside
     check_overlap(Circle(center, reach * 0.999), cell)
+    check_overlap(Circle(center, max(reach - 1e-6, 0.0)), cell)
   }
 }
 

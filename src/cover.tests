@@ -72,6 +72,18 @@ test "a circle that stops just short of the equator needs no southern cell" {
   expect cover(circle, 4).cells == all_cells(0)[..4]
 }
 
+// Near a face's corner, a circle that just reaches a farther face is about half the globe.
+test "a circle needs a cell for each face that it reaches, and for no other" (place: Place) {
+  center = place.point()
+  reaches = all_cells(0).map(face => angle_to_cell(center.direction(), face) * earth_radius)
+  for radius in reaches + reaches.map(reach => max(reach - 1e-6, 0.0)) {
+    circle = Circle(center, radius)
+    enough = reaches.count(reach => reach < radius + 0.7e-6)
+    expect cover(circle, enough) succeeds
+    expect cover(circle, reaches.count(reach => reach <= radius) - 1) fails BudgetTooSmall { .. }
+  }
+}
+
 test "a budget of one gives the smallest cell that holds the circle" {
   middle = named("3/1203210")
   expect cover(Circle(middle.center(), 15_000.0), 1).cells == [middle]
