@@ -28,7 +28,7 @@
 - Any finite longitude is accepted, so 350 means -10.
 - A circle includes its rim, so one that just touches a cell or a face has to cover some of it. One
   of radius 0 is a point, and one that reaches the far side is the whole globe.
-- A covering may take in cells about 0.7 micrometers from its circle, so that rounding can't lose a
-  point. As a circle nears half the globe, that grows to a meter.
+- A cell or a face that's within 0.64 micrometers of a circle counts as touched, so that rounding
+  can't lose a point.
 - `cover` may use fewer cells than its budget. Time and memory grow with the budget, which has no
   upper limit.

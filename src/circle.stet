@@ -10,9 +10,6 @@ import ./vector { Vector }
 // is some 100 times the rounding here and in finding a point's cell, so neither can lose a point.
 const margin = 1e-13
 
-// Near a right angle, the margin changes a sine by less than it's rounded, so a sine has its own.
-const sine_margin = 1e-14
-
 // All the points within `radius` meters of `center`, measured over the surface.
 pub type Circle { pub readonly center: Point, pub readonly radius: F64 } where radius >= 0.0
 
@@ -107,8 +104,8 @@ internal type Digits = u8 where it < 16
 internal fn Circle.angle(self) -> F64 { @radius / earth_radius + margin }
 
 // A circle, made ready for testing cells. The tests need a convex shape, so a circle that's over
-// half the globe is kept as the hole that it leaves. `sine` and `chord` measure the radius.
-internal type Cap { center: Vector, sine: F64, chord: F64, is_hole: Bool }
+// half the globe is kept as the hole that it leaves. `tangent` and `chord` measure the radius.
+internal type Cap { center: Vector, tangent: F64, chord: F64, is_hole: Bool }
 
 internal fn Circle.cap(self) -> Cap {
   angle = @angle()
@@ -116,7 +113,7 @@ internal fn Circle.cap(self) -> Cap {
   radius = if is_hole { max(pi - angle, 0.0) } else { angle }
   Cap {
     center: @center.direction().times(if is_hole { -1.0 } else { 1.0 }),
-    sine: radius.sin() + sine_margin,
+    tangent: radius.tan(),
     chord: 2.0 * (radius / 2.0).sin(),
     is_hole,
   }
@@ -164,9 +161,9 @@ internal simd fn Cap.child_overlaps(self, parent: Triangle) -> Overlaps {
 // so that it can be vectorized.
 inline fn Cap.contact(self, triangle: Triangle) -> Int {
   [a, b, c] = triangle.corners()
-  x = @position(@center.x, triangle.sides.x, triangle.size)
-  y = @position(@center.y, triangle.sides.y, triangle.size)
-  z = @position(@center.z, triangle.sides.z, triangle.size)
+  x = @position(Vector { x: 1.0, y: 0.0, z: 0.0 }, triangle.sides.x, triangle.size)
+  y = @position(Vector { x: 0.0, y: 1.0, z: 0.0 }, triangle.sides.y, triangle.size)
+  z = @position(Vector { x: 0.0, y: 0.0, z: 1.0 }, triangle.sides.z, triangle.size)
   (holds_a, holds_b, holds_c) = (@holds(a), @holds(b), @holds(c))
 
   // A cap that has no corner, and whose center is outside, can still bulge in through a side. A
@@ -184,11 +181,13 @@ inline fn Cap.contact(self, triangle: Triangle) -> Int {
 type Position { is_beyond: Bool, is_near: Bool }
 
 // The side x = t is in the plane x - t(x + y + z) = 0, whose normal is (1 - t, -t, -t).
-inline fn Cap.position(self, coordinate: F64, side: F64, size: F64) -> Position {
-  height = coordinate - side * (@center.x + @center.y + @center.z)
-  normal_squared = (1.0 - side) * (1.0 - side) + 2.0 * side * side
+// This compares tangents, since the sine of any angle within 1e-8 of a right angle rounds to 1.
+inline fn Cap.position(self, axis: Vector, side: F64, size: F64) -> Position {
+  normal = axis.minus(Vector { x: side, y: side, z: side })
+  (height, base) = (normal.dot(@center), normal.cross(@center))
   is_beyond = height * size < 0.0
-  Position { is_beyond, is_near: is_beyond & (height * height <= @sine * @sine * normal_squared) }
+  is_near = is_beyond & (height * height <= @tangent * @tangent * base.dot(base))
+  Position { is_beyond, is_near }
 }
 
 // This compares chords, since the cosine of any angle below 1e-8 rounds to 1.

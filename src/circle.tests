@@ -106,8 +106,8 @@ test "a circle that only just reaches a cell overlaps it" (place: Place, path: P
   }
 }
 
-// The margin is 0.64 micrometers. At a side, the sine's adds 0.064 divided by the radius's cosine.
-test "a cell is touched from 0.63 micrometers away, and not from 0.72" (seed: u32, level: Level) {
+// The margin is 0.637 micrometers.
+test "a cell is touched from 0.63 micrometers away, and not from 0.65" (seed: u32, level: Level) {
   var rng = random.new(seed)
   center = any_point(edit rng)
   cell = Cell.at(center, max(level, 3)).neighbor(:x).neighbor(:y).neighbor(:z)
@@ -115,7 +115,7 @@ test "a cell is touched from 0.63 micrometers away, and not from 0.72" (seed: u3
   if reach < 1e-6 { return }
 
   expect overlap_of(Circle(center, reach - 0.63e-6), cell) == :partly
-  expect overlap_of(Circle(center, reach - 0.72e-6), cell) == :outside
+  expect overlap_of(Circle(center, reach - 0.65e-6), cell) == :outside
 }
 
 test "the margin isn't rounded away when a circle is nearly half the globe" {
