@@ -61,5 +61,6 @@ test "an index stays small, however its cells differ in size" (paths: List<Path>
   indexed = IndexedCovering(covering)
   blocks = indexed.entries.count(entry => (entry.whole | entry.partly) != 0)
   expect blocks <= 16 + covering.cells.size / cells_per_block
+  expect indexed.entries.size <= 2 * blocks + 1
   expect indexed.starts.size <= covering.cells.size + 1
 }

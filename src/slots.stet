@@ -17,6 +17,7 @@ pub spec fn Slots.separates(self, keys: [u64]) -> Bool {
 // The keys all have to differ.
 pub fn Slots.new(keys: [u64]) -> Slots {
   claim result.separates(keys)
+  claim result.size <= 2 * keys.size + 1
 
   var size = keys.size + keys.size / 8 + 1, seed: u64 = 0
   loop {
