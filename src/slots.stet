@@ -22,7 +22,10 @@ pub fn Slots.new(keys: [u64]) -> Slots {
   var size = keys.size + keys.size / 8 + 1, seed: u64 = 0
   loop {
     if try_slots(keys, size, edit seed) is some(slots) { return slots }
-    size += size / 8 + 1
+    size = min(size + size / 8 + 1, 2 * keys.size + 1)
+
+    // If the multipliers were known beforehand, keys could be chosen to spoil try after try.
+    for key in keys { seed = scrambled(seed ^ key) }
   }
 }
 
@@ -45,7 +48,7 @@ inline fn hash(key: u64, multiplier: u64, size: Size) -> Int {
 // Returns none if some bucket fits nowhere, which takes keys that the first multiplier bunches up.
 fn try_slots(keys: [u64], size: Size, edit seed: u64) -> Slots? {
   proved require size > 0
-  claim if result is some(slots) { slots.separates(keys) }
+  claim if result is some(slots) { slots.separates(keys) and slots.size == size }
 
   to_bucket = next_multiplier(edit seed)
   bucket_count = keys.size / 2 + 1
@@ -124,7 +127,11 @@ spec fn takes_free_slots(keys: [u64], multiplier: u64, before: [Bool], after: [B
 // An odd number that looks random, by the steps of SplitMix64.
 fn next_multiplier(edit seed: u64) -> u64 {
   seed +%= 0x9e37_79b9_7f4a_7c15
-  var n = (seed ^ (seed >> 30)) *% 0xbf58_476d_1ce4_e5b9
+  scrambled(seed) | 1
+}
+
+fn scrambled(bits: u64) -> u64 {
+  var n = (bits ^ (bits >> 30)) *% 0xbf58_476d_1ce4_e5b9
   n = (n ^ (n >> 27)) *% 0x94d0_49bb_1331_11eb
-  (n ^ (n >> 31)) | 1
+  n ^ (n >> 31)
 }
