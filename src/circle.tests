@@ -38,16 +38,30 @@ test "a circle's rim is exactly at its radius" (a: Place, b: Place) {
   expect Circle(a.point(), each(pi * earth_radius, 1e300, F64.infinity())).contains(b.point())
 }
 
+fn expect_on_rim(center: Point, point: Point) {
+  distance = center.distance_to(point)
+  expect Circle(center, distance).contains(point)
+  expect Circle(center, distance.nextafter(0.0)).contains(point) == (distance == 0.0)
+}
+
 test "so is that of a circle of any size, in any direction" (place: Place, seed: u32) {
   var rng = random.new(seed)
   for center in [place.point(), any_point(edit rng)] {
     for _ in 0..50 {
       angle = pi * if rng.below(2) == 0 { rng.float() } else { 1e-16.pow(rng.float()) }
-      point = point_from(center, angle, 2.0 * pi * rng.float())
-      distance = center.distance_to(point)
-      expect Circle(center, distance).contains(point)
-      expect Circle(center, distance.nextafter(0.0)).contains(point) == (distance == 0.0)
+      expect_on_rim(center, point_from(center, angle, 2.0 * pi * rng.float()))
     }
+  }
+}
+
+// The difference of two such longitudes is nearly 360, so it's rounded most coarsely.
+test "so is that of a tiny circle that crosses longitude 180" (seed: u32) {
+  var rng = random.new(seed)
+  for _ in 0..100 {
+    span = 1e-9 * 1e-3.pow(rng.float())
+    center = Point(any_point(edit rng).latitude * 0.99, 180.0 - span * rng.float())
+    point = Point(center.latitude + span * (rng.float() - 0.5), span * rng.float() - 180.0)
+    expect_on_rim(center, point)
   }
 }
 
