@@ -107,6 +107,7 @@ pub proof fn being_neighbors_is_mutual(a: Cell, b: Cell) {
 }
 
 pub proof fn the_three_neighbors_differ(cell: Cell) {
+  claim cell.neighbors() == [cell.neighbor(:x), cell.neighbor(:y), cell.neighbor(:z)]
   claim cell.neighbor(:x) != cell.neighbor(:y)
   claim cell.neighbor(:y) != cell.neighbor(:z)
   claim cell.neighbor(:z) != cell.neighbor(:x)
