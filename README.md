@@ -106,6 +106,8 @@ These hold for every call that returns. None of them says that any floating poin
   holds some, and `contains_point` when it holds the point's leaf.
 - An `IndexedCovering` keeps the covering that it was given, and its `contains` and
   `contains_point` give that covering's answers.
+- Building an index never panics. For n blocks, which are the coarse cells that it has entries for,
+  its table has at most 2n + 1 slots, whoever chose the cells.
 - `Covering(cells)`, `intersects` and both kinds of `contains` always end, and never panic.
 
 **`cover`**
@@ -131,6 +133,7 @@ are on or near seams and poles, and circles from a single point to the whole glo
   src/plain.tests, and those of `Cell.at` and `cover` with checksums from the first version.
 - For `Cell.at` and `cover`, tests also find the very spot where the full calculation's answer
   changes, and see that the estimate gives up well before it.
-- Building an index ends, doesn't panic, and gives a small one. It tries multipliers until one fits.
+- An index has at most 16 blocks, and one more for every 32 cells. Building it ends, even for cells
+  that were chosen to slow it down. It tries multipliers until one fits.
 - No other call panics. Arithmetic that isn't proved safe is checked at run time, and so is the
   range of the floats that `Cell.at` turns into a leaf.

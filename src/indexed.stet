@@ -37,6 +37,7 @@ type Entry { block: u64 = 0, whole: u64 = 0, partly: u64 = 0, first_start: Int =
 
 pub fn IndexedCovering.new(take covering: Covering) -> IndexedCovering {
   claim result.covering == old covering
+  claim never panics
 
   tile_shift = 61 - 2 * (block_level(covering.cells) + 3)
   Draft { in_order, starts } = take Draft(covering.cells, tile_shift)
@@ -148,12 +149,16 @@ const cells_per_block = 32
 // Finer blocks send fewer lookups on to the cells, but take up more of the cache. This is the
 // finest level that's any use, and that keeps to about one block for every `cells_per_block` cells.
 fn block_level(cells: [Cell]) -> Level {
+  proved require covering.is_in_order(cells)
+  claim result <= max_level - 3
+
   // By level, the cells there, and the cells that first part ways there with the one before them.
   var counts = [0; max_level + 1], partings = [0; max_level + 1], finest = 0
   for at, cell in cells {
     counts[cell.level()] += 1
     finest = max(finest, cell.level())
     if at > 0 {
+      proof cells_part_above_the_last_bit(cells[at - 1], cell)
       partings[max((cell.number ^ cells[at - 1].number).leading_zeros() - 1, 0) / 2] += 1
     }
   }

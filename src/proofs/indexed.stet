@@ -333,3 +333,8 @@ proof fn only_a_tiles_cells_matter(
     tiles_are_in_order(cells, to - 1, shift)
   }
 }
+
+proof fn cells_part_above_the_last_bit(before: Cell, cell: Cell) {
+  require before.range_last() < cell.range_first()
+  claim (cell.number ^ before.number).leading_zeros() <= 62
+}
