@@ -113,6 +113,7 @@ These hold for every call that returns. None of them says that any floating poin
 **`cover`**
 - It never goes over its budget, doesn't refuse a budget of 8 or more, and gives no cell that's
   finer than `finest_level`.
+- A refusal's `needed` is the smallest budget that works, and every larger one works too.
 - It only leaves out cells that the geometry judged to be outside the circle, however tight the
   budget. **That those really are outside is only tested.**
 - For one circle and `finest_level`, a smaller budget's covering contains a larger one's.

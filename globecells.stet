@@ -38,6 +38,10 @@ pub fn cover(circle: Circle, budget: Int, finest_level: Level = max_level) -> Co
     every each in result.cells { each.level() <= finest_level }
   }
 
+  // A refusal names the smallest budget that works.
+  claim succeeds == (budget >= cover.least_budget(circle, finest_level))
+  claim if fails BudgetTooSmall { needed } { needed == cover.least_budget(circle, finest_level) }
+
   // Whatever the budget, only the geometry can leave a place out.
   claim if succeeds {
     every leaf: Cell {

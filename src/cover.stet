@@ -31,6 +31,8 @@ pub simd fn cover(circle: Circle, budget: Int, finest_level: Level = max_level) 
     fails BudgetTooSmall {
   claim if succeeds { result.cells.size <= budget }
   claim if budget >= 8 { succeeds }
+  claim succeeds == (budget >= least_budget(circle, finest_level))
+  claim if fails BudgetTooSmall { needed } { needed == least_budget(circle, finest_level) }
   claim if succeeds {
     every each in result.cells { each.level() <= finest_level }
   }

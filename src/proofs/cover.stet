@@ -90,6 +90,11 @@ proof fn lowest_digit(digits: u8) {
   }
 }
 
+// The cells that a search starts with, whatever its budget.
+pub spec fn least_budget(circle: Circle, finest_level: Level) -> Int {
+  first_search(circle, finest_level)?.size() else 0
+}
+
 // Why a tighter budget is only coarser: every budget makes the same splits, until it stops.
 
 // Says whether a search still has the leaf when it reaches a split that it has no room for.
