@@ -77,8 +77,10 @@ fn from_bands(cells: [Cell], ends: [u64]) -> Covering {
   kept.reserve(cells.size)
   var at = 0
   while done.end < u64.max_value() {
-    // What's kept is tidy, and comes from the bands that are done.
+    // What's kept is tidy.
     invariant is_in_order(kept) and has_no_four_siblings(kept)
+
+    // It comes from the bands that are done.
     invariant every other in kept { other.range_first() <= done.end }
     invariant kept.size <= cells.count(cell => cell.number <= done.end)
     invariant every leaf: Cell {

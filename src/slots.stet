@@ -91,10 +91,6 @@ fn place(keys: [u64], edit is_taken: [Bool], edit seed: u64) -> u64? {
   claim if result is some(multiplier) { takes_free_slots(keys, multiplier, old is_taken, is_taken) }
 
   for _ in 0..1000 {
-    invariant every slot in 0..is_taken.size {
-      if (old is_taken)[slot] { is_taken[slot] }
-    }
-
     multiplier = next_multiplier(edit seed)
     var placed = 0
     while placed < keys.size {

@@ -272,8 +272,6 @@ proof fn a_partly_covered_tile_is_added(
   // The new tile is the block's last so far, so the others keep their places in `starts`.
   prove every other: u64 {
     if other >> 6 == tile >> 6 and marks(entry.partly, other) { other < tile }
-  } by {
-    prove before.has(other)
   }
 
   marking_a_later_tile(entry.partly, tile)
