@@ -1,6 +1,13 @@
 # Notes
 
 ## Open questions
+- **Should `==` on points compare places?** Today it compares the two numbers, so
+  `Point(0.0, 180.0)` isn't equal to `Point(0.0, -180.0)`, though they're 0 meters apart and get the
+  same cell. The same goes for a pole at two longitudes. `Point.new` could give each place one
+  spelling, but then a caller wouldn't always read back the longitude that they gave.
+- **Should a budget have an upper limit?** We say no, since `Int.max_value()` with a `finest_level`
+  is a fair request. But without one, it takes 800 MB for a circle of 20 km, and more in step with
+  the radius. With a limit, `cover` would give a coarser covering instead.
 - **May `Covering` have a private field?** We say no, since a caller's pattern `Covering { cells }`
   would stop compiling. So the index is a type of its own, `IndexedCovering`, which a caller has to
   ask for. With such a field, a large covering could be indexed with no change to any other caller.
@@ -24,7 +31,7 @@
 - People store cell numbers, so the layout, and the cell that a point gets, must not change.
 - A point on a boundary always gets the same cell. The equator goes to the northern faces,
   longitudes 0 and 180 to the eastern hemisphere, and 90 and -90 to the faces that touch longitude 0.
-- A pole is one place at every longitude, and 180 is the same as -180.
+- For cells and distances, a pole is one place at every longitude, and 180 is the same as -180.
 - Any finite longitude is accepted, so 350 means -10.
 - A circle includes its rim, so one that just touches a cell or a face has to cover some of it. One
   of radius 0 is a point, and one that reaches the far side is the whole globe.

@@ -43,11 +43,14 @@ demo/main.stet searches a sorted list of landmarks that way.
   and 1.1 with 100. Test what you find with `circle.contains`.
 - **Index the coverings that you keep and look up often.** Then a lookup seldom reads the cells,
   which matters once they don't all fit in the cache. It doesn't help for points on the region's
-  very edge. An index adds about 2 bytes for each cell, and takes about 15 ns a cell to build.
+  very edge. An index adds about 2 bytes for each cell, or up to 10 if the cells are far apart,
+  and takes about 15 ns a cell to build.
 - **A budget of 8 or more always works.** With less, `cover` fails with `BudgetTooSmall { needed }`
   if the circle touches more faces than that. Faces meet at the equator and at longitudes 0, 90,
   180 and -90.
 - `Point` refuses a latitude past a pole, and `Circle` a negative radius. Both refuse NaN.
+- Check a level that comes from outside with `Level.of(n)`, since one that isn't 0 to 30 panics. Put
+  a limit on such a budget too: `cover` can take over 30 bytes for each cell of it.
 - The globe is a sphere of the Earth's mean radius. Real distances differ by up to about 0.6%, so
   add that to a radius if it matters.
 
@@ -128,7 +131,7 @@ are on or near seams and poles, and circles from a single point to the whole glo
 - **A covering leaves out no part of its circle.** The test measures the distance to every cell
   that was left out.
 - A covering is about as tight as its budget allows, and a budget below 8 is only refused if the
-  circle touches more faces than that.
+  circle comes within 0.7 micrometers of more faces than that.
 - `Cell.at`, `Circle.contains` and `cover` first try a quick estimate, and fall back on the full
   calculation when that's too close to call. Tests compare their answers with the plain versions in
   src/plain.tests, and those of `Cell.at` and `cover` with checksums from the first version.
