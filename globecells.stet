@@ -10,6 +10,7 @@ import ./src/grid
 import ./src/indexed
 import ./src/outline
 import ./src/point
+import ./src/zone
 
 pub type Cell = cell.Cell
 pub type Face = cell.Face
@@ -21,6 +22,8 @@ pub type InvalidPoint = point.InvalidPoint
 
 pub type Circle = circle.Circle
 pub type InvalidRadius = circle.InvalidRadius
+pub type Zone = zone.Zone
+pub type InvalidZone = zone.InvalidZone
 pub type Covering = covering.Covering
 pub type IndexedCovering = indexed.IndexedCovering
 pub type BudgetTooSmall = cover.BudgetTooSmall

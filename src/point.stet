@@ -32,6 +32,14 @@ pub fn Point.new(latitude: F64, longitude: F64) -> Point fails InvalidPoint {
   Point { latitude, longitude: if east > 180.0 { east - 360.0 } else { east } }
 }
 
+// Unlike `==`, this knows that a pole is one place at every longitude, and that 180 is -180.
+internal fn Point.is_same_place(self, other: Point) -> Bool {
+  @latitude == other.latitude
+    and (@longitude == other.longitude
+      or @latitude.abs() == 90.0
+      or @longitude.abs() == 180.0 and other.longitude.abs() == 180.0)
+}
+
 // The point that a vector of any length points at.
 internal fn Point.toward(direction: Vector) -> Point {
   Point {

@@ -1,0 +1,41 @@
+// Zones that are drawn by their corners.
+
+import ./point { Point }
+
+// How far a corner may be from its ring's first, in meters. That's less than a quarter of the way
+// around the globe, so a ring lies in one hemisphere, and has a smaller side.
+const max_reach = 9_000_000.0
+
+// The points that an odd number of rings enclose, and all those on a ring.
+pub type Zone { ring_count: Int }
+
+// The number is that of the first faulty ring, counted from 0.
+pub type InvalidZone = no_rings | too_few_places(Int) | corner_too_far(Int)
+
+pub InvalidZone is Shown {
+  fn text(self) -> Text {
+    match self {
+      :no_rings => "a zone needs at least one ring"
+      :too_few_places(ring) => "ring {ring} has fewer than three different places"
+      :corner_too_far(ring) => "ring {ring} has a corner that's over 9,000 km from its first"
+    }
+  }
+}
+
+// Each of a ring's corners is joined to the next, and the last to the first, by the shortest way
+// over the globe. A ring encloses its smaller side, whichever way it runs.
+pub fn Zone.new(rings: [List<Point>]) -> Zone fails InvalidZone {
+  if rings.is_empty() { fail :no_rings }
+  for at, ring in rings {
+    if not has_three_places(ring) { fail :too_few_places(at) }
+    if ring.any(corner => ring[0].distance_to(corner) > max_reach) { fail :corner_too_far(at) }
+  }
+
+  Zone { ring_count: rings.size }
+}
+
+fn has_three_places(ring: [Point]) -> Bool {
+  first = ring.first() else return false
+  second = ring.first_where(corner => not corner.is_same_place(first)) else return false
+  ring.any(corner => not corner.is_same_place(first) and not corner.is_same_place(second))
+}
