@@ -1,13 +1,22 @@
 // Zones that are drawn by their corners.
 
+import arrays
+import ./border { Border }
+import ./grid { Triangle }
+import ./plane { Probe, Spot }
 import ./point { Point }
+import ./vector { Vector }
 
 // How far a corner may be from its ring's first, in meters. That's less than a quarter of the way
 // around the globe, so a ring lies in one hemisphere, and has a smaller side.
 const max_reach = 9_000_000.0
 
+// A point counts as on an edge if it's this near on a face's plane, which is from 0.13 to 0.47
+// micrometers. Rounding moves the longest edge by under 0.03.
+const point_margin = 3e-14
+
 // The points that an odd number of rings enclose, and all those on a ring.
-pub type Zone { ring_count: Int }
+pub type Zone { borders: [Border; 8] }
 
 // The number is that of the first faulty ring, counted from 0.
 pub type InvalidZone = no_rings | too_few_places(Int) | corner_too_far(Int)
@@ -31,11 +40,26 @@ pub fn Zone.new(rings: [List<Point>]) -> Zone fails InvalidZone {
     if ring.any(corner => ring[0].distance_to(corner) > max_reach) { fail :corner_too_far(at) }
   }
 
-  Zone { ring_count: rings.size }
+  directions = rings.map(ring => ring.map(corner => corner.direction()))
+  Zone {
+    borders: arrays.map([0, 1, 2, 3, 4, 5, 6, 7], face => {
+      Border(directions.map(ring => plane.flatten(ring, face)).filter(ring => not ring.is_empty()))
+    }),
+  }
 }
 
 fn has_three_places(ring: [Point]) -> Bool {
   first = ring.first() else return false
   second = ring.first_where(corner => not corner.is_same_place(first)) else return false
   ring.any(corner => not corner.is_same_place(first) and not corner.is_same_place(second))
+}
+
+// Says whether a point is inside the zone or on an edge. One that's outside by less than a
+// micrometer may count too.
+pub fn Zone.contains(self, point: Point) -> Bool {
+  direction = point.direction()
+  face = Int(grid.face_toward(direction))
+  Spot { x, y } = Spot.toward(grid.mirrored(direction, face))
+  triangle = Triangle { sides: Vector { x, y, z: 1.0 - x - y }, size: 0.0 }
+  @borders[face].overlap(Probe { triangle, margin: point_margin }) != :outside
 }

@@ -1,5 +1,7 @@
+import random
+import ./helpers { Place, any_point, turning_point }
 import ./point { earth_radius }
-import ./rings { box, ring }
+import ./rings { Sketch, angle_to_zone, box, micrometer, point_by_an_edge, ring, rounding }
 
 test "a zone needs a ring" { expect Zone([]) fails :no_rings }
 
@@ -35,4 +37,118 @@ test "a refusal names the first faulty ring, and too few places before a far cor
   (wide, both) = (box(0.0, 0.0, 1.0, 100.0), ring([(0.0, 0.0), (0.0, 100.0)]))
   expect Zone([good, good, wide, both]) fails :corner_too_far(2)
   expect Zone([good, both, wide]) fails :too_few_places(1)
+}
+
+fn Zone.expect_points(self, inside: [(F64, F64)], outside: [(F64, F64)]) {
+  for point in ring(inside) { expect @contains(point) }
+  for point in ring(outside) { expect not @contains(point) }
+}
+
+test "edges bow toward the pole" {
+  corners = box(50.0, -10.0, 60.0, 10.0)
+  for same in [corners, corners.reversed(), corners + [corners[0]]] {
+    Zone([same])
+      .expect_points(
+        inside: [(55.0, 0.0), (60.3, 0.0), (50.5, 0.0), (50.0, 10.0), (55.0, 10.0)],
+        outside: [(60.4, 0.0), (50.4, 0.0), (55.0, 10.000001), (-55.0, 180.0)],
+      )
+  }
+}
+
+test "a ring within a ring is a hole, and a ring within that is an island" {
+  Zone(rings.lake_with_an_island())
+    .expect_points(inside: [(48.1, 2.5), (48.5, 2.5), (48.5, 2.2)], outside: [
+      (48.3, 2.5),
+      (48.5, 2.3),
+      (47.9, 2.5),
+    ])
+}
+
+test "rings may cross longitude 180, and go around a pole" {
+  Zone(rings.date_line_and_pole())
+    .expect_points(inside: [(0.0, 180.0), (0.0, -180.0), (90.0, 77.0), (85.0, 60.0)], outside: [
+      (0.0, 0.0),
+      (0.0, 178.9),
+      (84.9, 60.0),
+      (-90.0, 0.0),
+    ])
+}
+
+test "a bow tie has both lobes" {
+  Zone([ring([(10.0, 10.0), (12.0, 12.0), (10.0, 12.0), (12.0, 10.0)])])
+    .expect_points(inside: [(11.0, 10.2), (11.0, 11.8)], outside: [(10.2, 11.0), (11.8, 11.0)])
+}
+
+test "where two rings overlap is outside, and a ring that's given twice is just its edges" {
+  first = box(10.0, 10.0, 12.0, 12.0)
+  Zone([first, box(11.0, 11.0, 13.0, 13.0)])
+    .expect_points(inside: [(10.5, 10.5), (12.5, 12.5)], outside: [(11.5, 11.5)])
+  Zone([first, first]).expect_points(inside: [(11.0, 10.0)], outside: [(11.0, 11.0)])
+  Zone([first + first]).expect_points(inside: [(11.0, 10.0)], outside: [(11.0, 11.0)])
+}
+
+test "a ring along one line is just that line, even on a seam" {
+  Zone([ring([(10.0, 20.0), (11.0, 20.0), (12.0, 20.0)])])
+    .expect_points(inside: [(10.5, 20.0)], outside: [(10.5, 20.000001), (13.0, 20.0)])
+  Zone([ring([(0.0, 0.0), (0.0, 80.0), (0.0, -80.0)])])
+    .expect_points(inside: [(0.0, 33.0), (-1e-300, -33.0)], outside: [
+      (1e-11, 33.0),
+      (-1e-11, 33.0),
+      (0.0, 80.00000000001),
+      (0.0, 180.0),
+    ])
+}
+
+test "a ring that's too small to measure is still in its zone" {
+  tiny = each(1e-15, 1e-160, 1e-320)
+  Zone([ring([(0.0, 0.0), (0.0, tiny), (tiny, 0.0)])])
+    .expect_points(inside: [(0.0, 0.0), (tiny, 0.0)], outside: [(1e-11, 0.0), (0.0, -1e-11)])
+}
+
+test "a ring may go all the way around a face" {
+  around = ring([(35.0, 45.0), (-20.0, -15.0), (-20.0, 105.0), (70.0, -135.0), (-20.0, -15.0)])
+  Zone([around])
+    .expect_points(inside: [(35.0, 45.0), (0.0, 0.0), (0.0, 90.0), (90.0, 0.0)], outside: [
+      (-35.0, -135.0),
+      (-90.0, 0.0),
+    ])
+}
+
+test "a zone has what the plain model has, and nothing a micrometer from it" (
+  sketch: Sketch,
+  place: Place,
+) {
+  var rng = random.new(sketch.seed)
+  all = sketch.rings()
+  zone = Zone(all)
+  var points: List<Point> = [place.point(), any_point(edit rng)]
+  for angle in [0.0, 0.1 * micrometer, 1.1 * micrometer, 3.0 * micrometer, 1e-9, 1e-4, 0.1, 1.0] {
+    for _ in 0..4 { points.push(point_by_an_edge(edit rng, all, angle)) }
+  }
+
+  for point in points {
+    gap = angle_to_zone(point.direction(), all)
+    if gap <= rounding { expect zone.contains(point) }
+    if gap > micrometer { expect not zone.contains(point) }
+  }
+}
+
+test "even at the very limit, it doesn't matter how the rings are written" (sketch: Sketch) {
+  var rng = random.new(sketch.seed)
+  all = sketch.rings()
+  zone = Zone(all)
+  backward = Zone(all.reversed().map(ring => [ring[0]] + ring.reversed()))
+  stuttering = Zone(all.map(ring => ring.flat_map(corner => [corner, corner])))
+  for _ in 0..8 {
+    Point { latitude, longitude } = point_by_an_edge(edit rng, all, 0.0)
+    (last_in, first_out) = turning_point(
+      latitude,
+      latitude - (1e-9).copysign(latitude),
+      north => zone.contains(Point(north, longitude)),
+    )
+    for point in [Point(last_in, longitude), Point(first_out, longitude)] {
+      expect backward.contains(point) == zone.contains(point)
+      expect stuttering.contains(point) == zone.contains(point)
+    }
+  }
 }
