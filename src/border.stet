@@ -1,21 +1,70 @@
-// The part of a zone's border that's on one face.
+// The part of a zone's border that's on one face, as a tree of boxes around stretches of it.
+//
+// A probe that touches no edge is all inside or all outside, and it's inside if a ray from it
+// crosses an odd number of edges. But that needn't follow the ray. A stretch and the straight line
+// between its ends make a loop in its box, which a ray from outside crosses an even number of
+// times. So the line can stand in for the stretch, and only the boxes at the probe have to be
+// opened.
 
 import ./circle { Overlap }
-import ./plane { Probe, Spot }
+import ./plane { Bounds, Probe, Spot }
 
-pub type Border { rings: List<List<Spot>> }
+// Each stretch is followed by those that it's divided into.
+pub type Border { stretches: List<Stretch> = [] }
 
-// Each ring ends by repeating its first corner.
-pub fn Border.new(rings: [List<Spot>]) -> Border { Border { rings } }
+// Part of a ring, or some whole rings, which end where they start. `parts` counts the stretches in
+// it at every depth. Only one that has none lists its corners.
+type Stretch { bounds: Bounds, from: Spot, to: Spot, parts: Size = 0, corners: List<Spot> = [] }
 
-// A probe that touches no edge is all inside or all outside, and it's inside if a ray from it
-// crosses an odd number of them.
+// A stretch with more edges than this is divided.
+const most_edges = 8
+
+// Each ring has at least one edge, and ends by repeating its first corner.
+pub fn Border.new(take rings: List<List<Spot>>) -> Border {
+  var border = Border {}
+  if not rings.is_empty() { border.add_rings(edit rings) }
+  border
+}
+
+fn Border.add_rings(edit self, edit rings: [List<Spot>]) {
+  if rings is [only] { return @add_stretch(only) }
+
+  (at, half, bounds) = (@stretches.size, rings.size / 2, Bounds(rings.join([])))
+  @stretches.push(Stretch { bounds, from: rings[0][0], to: rings[0][0] })
+  rings.sort_by(ring => bounds.how_far_along(ring[0]))
+  @add_rings(edit rings[..half])
+  @add_rings(edit rings[half..])
+  @stretches[at].parts = @stretches.size - at - 1
+}
+
+fn Border.add_stretch(edit self, corners: [Spot]) {
+  (at, edges) = (@stretches.size, corners.size - 1)
+  @stretches.push(Stretch { bounds: Bounds(corners), from: corners[0], to: corners[edges] })
+  if edges <= most_edges {
+    @stretches[at].corners = corners
+    return
+  }
+
+  @add_stretch(corners[..=edges / 2])
+  @add_stretch(corners[edges / 2..])
+  @stretches[at].parts = @stretches.size - at - 1
+}
+
 pub fn Border.overlap(self, probe: Probe) -> Overlap {
-  var is_inside = false
-  for corners in @rings {
-    for i in 1..corners.size {
-      if probe.touches(corners[i - 1], corners[i]) { return :partly }
-      if probe.ray_crosses(corners[i - 1], corners[i]) { is_inside = not is_inside }
+  var is_inside = false, at = 0
+  while at < @stretches.size {
+    stretch = @stretches[at]
+    at += 1
+    if not probe.may_touch(stretch.bounds) {
+      if probe.ray_crosses(stretch.from, stretch.to) { is_inside = not is_inside }
+      at += stretch.parts
+      continue
+    }
+
+    for i in 1..stretch.corners.size {
+      (from, to) = (stretch.corners[i - 1], stretch.corners[i])
+      if probe.touches(from, to) { return :partly }
+      if probe.ray_crosses(from, to) { is_inside = not is_inside }
     }
   }
 

@@ -98,3 +98,42 @@ pub inline fn Probe.ray_crosses(self, from: Spot, to: Spot) -> Bool {
   Spot { x, y } = @corner()
   (from.y > y) != (to.y > y) and from.x + (y - from.y) / (to.y - from.y) * (to.x - from.x) > x
 }
+
+// A box around some spots, which lies along `axis`. Unlike an upright one, it's as thin as a bundle
+// of long edges is.
+pub type Bounds { axis: Spot, along: Span, across: Span }
+
+// This is far more than rounding, so a probe that misses the box can't touch an edge in it.
+const clearance = 1e-12
+
+pub fn Bounds.new(spots: [Spot]) -> Bounds {
+  require spots.size > 0
+
+  var longest = Spot { x: clearance, y: 0.0 }
+  for spot in spots {
+    step = Spot { x: spot.x - spots[0].x, y: spot.y - spots[0].y }
+    if step.dot(step) > longest.dot(longest) { longest = step }
+  }
+
+  length = longest.dot(longest).sqrt()
+  axis = Spot { x: longest.x / length, y: longest.y / length }
+  Bounds { axis, along: span_of(spots, axis), across: span_of(spots, axis.turned()) }
+}
+
+pub fn Bounds.how_far_along(self, spot: Spot) -> F64 { spot.dot(@axis) }
+
+fn Spot.turned(self) -> Spot { Spot { x: -@y, y: @x } }
+
+fn span_of(spots: [Spot], axis: Spot) -> Span {
+  var low = F64.infinity(), high = -F64.infinity()
+  for spot in spots {
+    (low, high) = (min(low, spot.dot(axis)), max(high, spot.dot(axis)))
+  }
+
+  Span { low: low - clearance, high: high + clearance }
+}
+
+// False if the probe is well clear of the box. It can be true of one that only comes near.
+pub inline fn Probe.may_touch(self, bounds: Bounds) -> Bool {
+  @span(bounds.axis).meets(bounds.along) & @span(bounds.axis.turned()).meets(bounds.across)
+}

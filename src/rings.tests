@@ -28,6 +28,15 @@ pub fn date_line_and_pole() -> List<List<Point>> {
   [box(-1.0, 179.0, 1.0, -179.0), ring([(80.0, 0.0), (80.0, 120.0), (80.0, -120.0)])]
 }
 
+// A circle around (47, 10) whose radius goes up and down `waves` times.
+pub fn wavy_ring(corners: Int, waves: Int) -> List<Point> {
+  List.filled_by(corners, i => {
+    t = tau * F64(i) / F64(corners)
+    r = 3.0 + 0.2 * (F64(waves) * t).sin()
+    Point(47.0 + r * t.sin(), 10.0 + r * t.cos())
+  })
+}
+
 // Rings, in a form that tests can generate. They cross themselves and each other, and are from
 // under a micrometer to most of a hemisphere across. Their corners are often on seams, or a hair
 // from one.

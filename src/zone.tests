@@ -152,3 +152,15 @@ test "even at the very limit, it doesn't matter how the rings are written" (sket
     }
   }
 }
+
+test "a long border has the plain model's points" {
+  var rng = random.new(1)
+  all: List<List<Point>> = [rings.wavy_ring(1000, 50)]
+  zone = Zone(all)
+  zone.expect_points(inside: [(47.0, 10.0), (47.0, 12.7)], outside: [(47.0, 13.3)])
+  for _ in 0..100 {
+    point = point_by_an_edge(edit rng, all, 0.005 * rng.float())
+    expect zone.contains(point) == (angle_to_zone(point.direction(), all) == 0.0)
+    expect zone.contains(point_by_an_edge(edit rng, all, 0.0))
+  }
+}
