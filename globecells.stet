@@ -42,14 +42,16 @@ pub fn cover(circle: Circle, budget: Int, finest_level: Level = max_level) -> Co
   }
 
   // A refusal names the smallest budget that works.
-  claim succeeds == (budget >= cover.least_budget(circle, finest_level))
-  claim if fails BudgetTooSmall { needed } { needed == cover.least_budget(circle, finest_level) }
+  claim succeeds == (budget >= cover.least_budget(:circle(circle), finest_level))
+  claim if fails BudgetTooSmall { needed } {
+    needed == cover.least_budget(:circle(circle), finest_level)
+  }
 
   // Whatever the budget, only the geometry can leave a place out.
   claim if succeeds {
     every leaf: Cell {
       if leaf.is_leaf() {
-        result.contains(leaf) or outline.is_judged_outside(circle, finest_level, leaf)
+        result.contains(leaf) or outline.is_judged_outside(:circle(circle), finest_level, leaf)
       }
     }
   }
@@ -58,7 +60,7 @@ pub fn cover(circle: Circle, budget: Int, finest_level: Level = max_level) -> Co
   claim if succeeds {
     every leaf: Cell {
       if leaf.is_leaf() {
-        result.contains(leaf) == cover.is_left_in(circle, budget, finest_level, leaf)
+        result.contains(leaf) == cover.is_left_in(:circle(circle), budget, finest_level, leaf)
       }
     }
   }
@@ -67,7 +69,7 @@ pub fn cover(circle: Circle, budget: Int, finest_level: Level = max_level) -> Co
   claim never panics except [grid.position, grid.leaf_digits]
   claim terminates
 
-  cover.cover(circle, budget, finest_level)
+  cover.cover_region(:circle(circle), budget, finest_level)
 }
 
 pub proof fn a_tighter_budget_only_makes_a_covering_coarser(
@@ -84,5 +86,62 @@ pub proof fn a_tighter_budget_only_makes_a_covering_coarser(
     if fine.contains(piece) { coarse.contains(piece) }
   }
 
-  cover.stopping_sooner_loses_nothing(circle, tighter, budget, finest_level)
+  cover.stopping_sooner_loses_nothing(:circle(circle), tighter, budget, finest_level)
+}
+
+// The same as `cover`, for a zone.
+pub fn cover_zone(zone: Zone, budget: Int, finest_level: Level = max_level) -> Covering
+    fails BudgetTooSmall {
+  claim if succeeds { result.cells.size <= budget }
+  claim if budget >= 8 { succeeds }
+  claim if succeeds {
+    every each in result.cells { each.level() <= finest_level }
+  }
+
+  // A refusal names the smallest budget that works.
+  claim succeeds == (budget >= cover.least_budget(:zone(zone), finest_level))
+  claim if fails BudgetTooSmall { needed } {
+    needed == cover.least_budget(:zone(zone), finest_level)
+  }
+
+  // Whatever the budget, only the geometry can leave a place out.
+  claim if succeeds {
+    every leaf: Cell {
+      if leaf.is_leaf() {
+        result.contains(leaf) or outline.is_judged_outside(:zone(zone), finest_level, leaf)
+      }
+    }
+  }
+
+  // The budget only says when the splitting stops. The law below follows from this.
+  claim if succeeds {
+    every leaf: Cell {
+      if leaf.is_leaf() {
+        result.contains(leaf) == cover.is_left_in(:zone(zone), budget, finest_level, leaf)
+      }
+    }
+  }
+
+  // Only a circle's search calls these.
+  claim never panics except [grid.position, grid.leaf_digits]
+  claim terminates
+
+  cover.cover_region(:zone(zone), budget, finest_level)
+}
+
+pub proof fn a_tighter_budget_only_makes_a_zones_covering_coarser(
+  zone: Zone,
+  tighter: Int,
+  budget: Int,
+  finest_level: Level,
+  piece: Cell,
+) {
+  require tighter <= budget
+
+  claim if cover_zone(zone, tighter, finest_level) returns coarse
+      and cover_zone(zone, budget, finest_level) returns fine {
+    if fine.contains(piece) { coarse.contains(piece) }
+  }
+
+  cover.stopping_sooner_loses_nothing(:zone(zone), tighter, budget, finest_level)
 }

@@ -1,38 +1,38 @@
-// Covers a circle with no more cells than a budget allows.
+// Covers a circle or a zone with no more cells than a budget allows.
 //
-// It starts with the faces that the circle touches, and keeps splitting the cell that has the most
+// It starts with the faces that the region touches, and keeps splitting the cell that has the most
 // to gain, until a split would go over the budget. A split only drops children that are outside the
-// circle. The budget has no say in the order of the splits, only in when they stop, so a covering
+// region. The budget has no say in the order of the splits, only in when they stop, so a covering
 // for a smaller budget contains the one for a larger.
 
 part proofs/cover
 
 import ./cell { Cell, Level, max_level }
-import ./circle { Circle, Overlap, Overlaps }
+import ./circle { Overlap, Overlaps }
 import ./covering { Covering }
 import ./ellipse { Depths }
 import ./grid
 import ./laws
-import ./outline { Outline, Piece, Shape, has_digit, is_judged_outside }
+import ./outline { Outline, Piece, Region, Shape, has_digit, is_judged_outside }
 
-// A cell lies in one face, so a circle needs a cell for each face that it touches. `needed` is the
+// A cell lies in one face, so a region needs a cell for each face that it touches. `needed` is the
 // smallest budget that will do, and is never more than 8.
 pub data BudgetTooSmall { needed: Int }
 
 pub BudgetTooSmall is Shown {
   fn text(self) -> Text {
-    "the circle needs a budget of {@needed}, a cell for each face it touches"
+    "the region needs a budget of {@needed}, a cell for each face it touches"
   }
 }
 
-// Returns at most `budget` cells that together hold the whole circle. None is finer than
+// Returns at most `budget` cells that together hold the whole region. None is finer than
 // `finest_level`.
-pub simd fn cover(circle: Circle, budget: Int, finest_level: Level = max_level) -> Covering
+pub simd fn cover_region(region: Region, budget: Int, finest_level: Level = max_level) -> Covering
     fails BudgetTooSmall {
   claim if succeeds { result.cells.size <= budget }
   claim if budget >= 8 { succeeds }
-  claim succeeds == (budget >= least_budget(circle, finest_level))
-  claim if fails BudgetTooSmall { needed } { needed == least_budget(circle, finest_level) }
+  claim succeeds == (budget >= least_budget(region, finest_level))
+  claim if fails BudgetTooSmall { needed } { needed == least_budget(region, finest_level) }
   claim if succeeds {
     every each in result.cells { each.level() <= finest_level }
   }
@@ -40,7 +40,7 @@ pub simd fn cover(circle: Circle, budget: Int, finest_level: Level = max_level) 
   claim if succeeds {
     every leaf: Cell {
       if leaf.is_leaf() {
-        covering.holds(result.cells, leaf) or is_judged_outside(circle, finest_level, leaf)
+        covering.holds(result.cells, leaf) or is_judged_outside(region, finest_level, leaf)
       }
     }
   }
@@ -48,7 +48,7 @@ pub simd fn cover(circle: Circle, budget: Int, finest_level: Level = max_level) 
   claim if succeeds {
     every leaf: Cell {
       if leaf.is_leaf() {
-        covering.holds(result.cells, leaf) == is_left_in(circle, budget, finest_level, leaf)
+        covering.holds(result.cells, leaf) == is_left_in(region, budget, finest_level, leaf)
       }
     }
   }
@@ -56,17 +56,17 @@ pub simd fn cover(circle: Circle, budget: Int, finest_level: Level = max_level) 
   claim terminates
   claim never panics except [grid.position, grid.leaf_digits]
 
-  var search = Search(circle, finest_level)
+  var search = Search(region, finest_level)
   if search.size() > budget { fail BudgetTooSmall { needed: search.size() } }
 
   search.reserve(min(budget, 256))
   spec first = search
-  prove identical(first_search(circle, finest_level), first)
+  prove identical(first_search(region, finest_level), first)
   while search.can_split(budget) {
     invariant search.size() <= budget and search.keeps_to(finest_level)
     invariant every leaf: Cell {
       if leaf.is_leaf() {
-        search.keeps(leaf) or is_judged_outside(circle, finest_level, leaf)
+        search.keeps(leaf) or is_judged_outside(region, finest_level, leaf)
       }
     }
 
@@ -84,7 +84,7 @@ pub simd fn cover(circle: Circle, budget: Int, finest_level: Level = max_level) 
   search.finish()
 }
 
-// Together, `settled` and `candidates` always cover the circle.
+// Together, `settled` and `candidates` always cover the region.
 type Search {
   outline: Outline,
   finest_level: Level,
@@ -92,7 +92,7 @@ type Search {
   candidates: Heap<Candidate> = Heap(),
 }
 
-// A cell on the circle's edge, and how its children overlap the circle.
+// A cell on the region's edge, and how its children overlap the region.
 type Candidate { cell: Cell, depths: Depths, children: Overlaps, rank: u16 }
 
 inline fn Candidate.piece(self) -> Piece {
@@ -108,16 +108,16 @@ inline fn Search.can_split(self, budget: Int) -> Bool {
   @candidates.peek() is some(best) and @size() - 1 + best.children.touched.count_ones() <= budget
 }
 
-// A search that has a cell for each face that the circle touches.
-inline fn Search.new(circle: Circle, finest_level: Level) -> Search {
+// A search that has a cell for each face that the region touches.
+inline fn Search.new(region: Region, finest_level: Level) -> Search {
   claim result.size() <= 8 and result.keeps_to(finest_level)
   claim every leaf: Cell {
     if leaf.is_leaf() {
-      result.keeps(leaf) or is_judged_outside(circle, finest_level, leaf)
+      result.keeps(leaf) or is_judged_outside(region, finest_level, leaf)
     }
   }
 
-  var search = Search { outline: Outline(circle), finest_level }
+  var search = Search { outline: Outline(region), finest_level }
   search.reserve(32)
   if search.outline.visit_enclosing_cell(finest_level) is some(start) {
     search.add(search.outline.shape.piece(start))
@@ -245,7 +245,7 @@ inline fn Search.split(edit self, parent: Candidate) {
   }
 }
 
-// Adds at most one cell, which holds all of the circle that's in `start`.
+// Adds at most one cell, which holds all of the region that's in `start`.
 inline fn Search.add(edit self, start: Piece) {
   proved require @keeps_to(@finest_level) and start.level == start.cell.level() <= @finest_level
   claim @keeps_to(old @finest_level)
@@ -303,14 +303,14 @@ inline fn Search.add(edit self, start: Piece) {
 }
 
 // The gain is the area that a split drops, for each cell that it adds. A child that's partly in the
-// circle counts a little, since a later split can drop some of it. That weight was found by trial.
+// region counts a little, since a later split can drop some of it. That weight was found by trial.
 fn gain(level: Int, touched: Int, partly: Int) -> F64 {
   area = F64((2 << (2 * (max_level - level))) - 2)
   area * (F64(4 - touched) + 0.1 * F64(partly)) / F64(touched - 1)
 }
 
 // How many gains are smaller than a candidate's, by its level, its 2 to 4 children that are
-// touched, and its 0 to 4 that are partly in the circle.
+// touched, and its 0 to 4 that are partly in the region.
 const ranks = rank_gains()
 
 fn rank_gains() -> [[[u16; 5]; 3]; max_level] {

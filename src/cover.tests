@@ -1,5 +1,7 @@
 import math { pi, tau }
 import random
+import /globecells { cover }
+import ./circle { Circle }
 import ./helpers { Disk, Place, all_cells, angle_to_cell, any_circle, named, point_from }
 import ./plain
 import ./point { Point, earth_radius }

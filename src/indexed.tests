@@ -1,6 +1,6 @@
 import random
 import ./circle { Circle }
-import ./cover { cover }
+import /globecells { cover }
 import ./helpers { Disk, Path, all_cells, any_circle, any_point, named }
 
 fn leaf(number: u64) -> Cell {

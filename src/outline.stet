@@ -1,54 +1,68 @@
-// Follows a circle's edge down through the cells. It measures by the circle's ellipses where it
-// can, and by its Cap otherwise.
+// Follows a region's edge down through the cells. It measures a circle by its ellipses where it
+// can, and by its Cap otherwise. A zone measures for itself.
 
 import ./cell { Cell, Level, max_level }
 import ./circle { Cap, Circle, Overlap, Overlaps }
 import ./ellipse { Depths, Ellipse, Grandchildren }
 import ./grid
 import ./laws
+import ./zone { Zone }
+
+// What a covering is made for.
+pub type Region = circle(Circle) | zone(read Zone)
 
 // Most searches never need the Cap, so it's made on first use.
 pub type Outline { pub readonly shape: Shape, cap: Cap? = none }
-  claim if @cap is some(made) { identical(made, @shape.circle.cap()) }
+  claim if @cap is some(made) and @shape.region is :circle(circle) { identical(made, circle.cap()) }
 
 // Unless it's large, a circle has an ellipse for each face that it touches.
-pub type Shape { circle: Circle, is_large: Bool, ellipses: [Ellipse; 8] = [ellipse.unused; 8] }
+pub type Shape { region: Region, has_ellipses: Bool, ellipses: [Ellipse; 8] = [ellipse.unused; 8] }
 
-// A cell that's partly in the circle. `children` is none if they were too close to call.
+// A cell that's partly in the region. `children` is none unless an ellipse could tell.
 pub data Piece { cell: Cell, level: Level, depths: Depths, children: Overlaps? }
 
-pub inline fn Outline.new(circle: Circle) -> Outline {
-  Outline { shape: Shape { circle, is_large: circle.angle() > ellipse.max_angle } }
+pub inline fn Outline.new(region: Region) -> Outline {
+  has_ellipses = region is :circle(circle) and circle.angle() <= ellipse.max_angle
+  Outline { shape: Shape { region, has_ellipses } }
 }
 
 // The smallest cell that holds the whole circle, and is no finer than `finest_level`. Returns none
-// if the circle is large, or reaches a seam, and then the caller has to call `visit_faces`.
+// for a zone, or a circle that's large or reaches a seam. Then the caller has to call
+// `visit_faces`.
 pub inline fn Outline.visit_enclosing_cell(edit self, finest_level: Level) -> Cell? {
-  if @shape.is_large { return none }
+  :circle(circle) = @shape.region else return none
+  if not @shape.has_ellipses { return none }
 
-  toward = @shape.circle.center.direction()
+  toward = circle.center.direction()
   face = Int(grid.face_toward(toward))
-  @shape.ellipses[face] = Ellipse(grid.mirrored(toward, face), @shape.circle.angle())
+  @shape.ellipses[face] = Ellipse(grid.mirrored(toward, face), circle.angle())
   level = try @shape.ellipses[face].enclosing_level()
-  Cell.at(@shape.circle.center, min(level, finest_level))
+  Cell.at(circle.center, min(level, finest_level))
 }
 
-// Says how the circle overlaps each face, and gets ready to measure in those.
+// Says how the region overlaps each face, and gets ready to measure in those.
 pub simd fn Outline.visit_faces(edit self) -> [Overlap; 8] {
-  cap = @made_cap()
   var overlaps = [Overlap.outside; 8]
-  for face in 0..8 {
-    overlaps[face] = cap.mirrored(face).overlap(Cell.from_face(face).triangle())
-    if overlaps[face] == :partly and not @shape.is_large {
-      @shape.ellipses[face] =
-        Ellipse(grid.mirrored(@shape.circle.center.direction(), face), @shape.circle.angle())
+  match @shape.region {
+    :circle(circle) => {
+      cap = @made_cap(circle)
+      for face in 0..8 {
+        overlaps[face] = cap.mirrored(face).overlap(Cell.from_face(face).triangle())
+        if overlaps[face] == :partly and @shape.has_ellipses {
+          @shape.ellipses[face] =
+            Ellipse(grid.mirrored(circle.center.direction(), face), circle.angle())
+        }
+      }
+    }
+    :zone(zone) => {
+      for face in 0..8 { overlaps[face] = zone.overlap(Cell.from_face(face)) }
     }
   }
 
   overlaps
 }
 
-// The piece for a cell that's partly in the circle, on a face that has been visited.
+// The piece for a cell that's partly in the region, on a face that has been visited.
 pub inline fn Shape.piece(self, cell: Cell) -> Piece {
   level = cell.level()
   depths = @ellipses[cell.face()].depths_in(cell.triangle())
@@ -64,11 +78,16 @@ pub inline fn Outline.children(edit self, piece: Piece) -> Overlaps {
 }
 
 simd fn Outline.exact_children(edit self, parent: Cell) -> Overlaps {
-  @made_cap().mirrored(parent.face()).child_overlaps(parent.triangle())
+  match @shape.region {
+    :circle(circle) => @made_cap(circle).mirrored(parent.face()).child_overlaps(parent.triangle())
+    :zone(zone) => zone.child_overlaps(parent)
+  }
 }
 
-inline fn Outline.made_cap(edit self) -> Cap {
-  cap = @cap else @shape.circle.cap()
+inline fn Outline.made_cap(edit self, circle: Circle) -> Cap {
+  proved require @shape.region is :circle(ours) and identical(ours, circle)
+
+  cap = @cap else circle.cap()
   @cap = cap
   cap
 }
@@ -81,11 +100,11 @@ pub inline fn Shape.grandchildren(self, piece: Piece) -> Grandchildren {
 }
 
 inline fn Shape.measure(self, cell: Cell, depths: Depths, level: Int) -> Grandchildren {
-  if @is_large { return ellipse.unmeasured }
+  if not @has_ellipses { return ellipse.unmeasured }
   @ellipses[cell.face()].grandchildren(depths, F32(widths[level]))
 }
 
-// The piece for a child that's partly in the circle.
+// The piece for a child that's partly in the region.
 pub inline fn Piece.child(self, digit: Int, grandchildren: Grandchildren) -> Piece {
   require 0 <= digit < 4
 
@@ -103,9 +122,9 @@ const widths = List.filled_by(max_level + 3, level => 1.0 / F64(1 << level))
 // What follows is only for claims. It says which leaves the geometry rules out, whatever the search
 // does with its answers.
 
-// Says whether some cell on the way down to `leaf` is judged to be outside the circle.
-pub spec fn is_judged_outside(circle: Circle, finest_level: Level, leaf: Cell) -> Bool {
-  (shape, start) = first_look(circle, finest_level) else return false
+// Says whether some cell on the way down to `leaf` is judged to be outside the region.
+pub spec fn is_judged_outside(region: Region, finest_level: Level, leaf: Cell) -> Bool {
+  (shape, start) = first_look(region, finest_level) else return false
   match start {
     :within(cell) => not cell.contains(leaf) or shape.rules_out_below(cell, leaf)
     :faces(overlaps) => shape.rules_out_on_face(overlaps[leaf.face()], leaf)
@@ -115,8 +134,8 @@ pub spec fn is_judged_outside(circle: Circle, finest_level: Level, leaf: Cell) -
 type Start = within(Cell) | faces([Overlap; 8])
 
 // The results of these three are optional so that a proof needn't show that they return.
-fn first_look(circle: Circle, finest_level: Level) -> (Shape, Start)? {
-  var outline = Outline(circle)
+fn first_look(region: Region, finest_level: Level) -> (Shape, Start)? {
+  var outline = Outline(region)
   if outline.visit_enclosing_cell(finest_level) is some(cell) {
     return (outline.shape, :within(cell))
   }
@@ -126,8 +145,11 @@ fn first_look(circle: Circle, finest_level: Level) -> (Shape, Start)? {
 }
 
 pub fn Shape.verdict(self, piece: Piece) -> Overlaps? {
-  piece.children
-    else @circle.cap().mirrored(piece.cell.face()).child_overlaps(piece.cell.triangle())
+  piece.children else match @region {
+    :circle(circle) =>
+      circle.cap().mirrored(piece.cell.face()).child_overlaps(piece.cell.triangle())
+    :zone(zone) => zone.child_overlaps(piece.cell)
+  }
 }
 
 fn Shape.known_piece(self, cell: Cell) -> Piece? { @piece(cell) }

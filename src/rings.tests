@@ -3,7 +3,8 @@
 
 import math { tau }
 import random
-import ./helpers { Place, point_from }
+import ./cell { Cell }
+import ./helpers { Place, angle_to_cell, plain_corners, point_from }
 import ./point { Point, earth_radius }
 import ./vector { Vector }
 
@@ -45,12 +46,12 @@ pub data Sketch { center: Place, extras: [Place; 6], seed: u32 }
 pub fn Sketch.rings(self) -> List<List<Point>> {
   var rng = random.new(@seed)
   center = @center.point()
-  reach = 1.41 * (1e-14).pow(rng.float().powi(3) * F64(rng.below(2)))
+  reach = 1.41 * (1e-13).pow(rng.float().powi(3) * F64(rng.below(2)))
   near =
     @extras.map(place => place.point()).filter(point => point.distance_to(center) < 8_990_000.0)
   List.filled_by(1 + rng.below(3), _ => {
     var corners: List<Point> = [center]
-    for _ in 0..3 + rng.below(12) {
+    for _ in 0..4 + rng.below(11) {
       corners.push(point_from(center, reach * (0.3 + 0.7 * rng.float()), tau * rng.float()))
       if rng.below(4) == 0 and rng.choice(near) is some(extra) { corners.push(extra) }
     }
@@ -108,4 +109,26 @@ pub fn angle_to_zone(from: Vector, rings: [List<Point>]) -> F64 {
   if rings.count(ring => encloses(ring, from)) % 2 == 1 { return 0.0 }
   angles = rings.flat_map(ring => edges(ring)).map(((a, b)) => angle_to_edge(from, a, b))
   angles.min() else panic("a zone has edges")
+}
+
+// The angle between a cell and a zone. They're nearest at a corner of one of them, or where an edge
+// crosses the great circle of one of the cell's sides.
+pub fn angle_between(cell: Cell, rings: [List<Point>]) -> F64 {
+  corners = plain_corners(cell)
+  var nearest = F64.infinity()
+  for i, corner in corners {
+    nearest = min(nearest, angle_to_zone(unit(corner), rings))
+    normal = corner.cross(corners[(i + 1) % 3].minus(corner))
+    for (a, b) in rings.flat_map(ring => edges(ring)) {
+      if i == 0 { nearest = min(nearest, angle_to_cell(a, cell)) }
+
+      (a_height, b_height) = (a.dot(normal), b.dot(normal))
+      if (a_height < 0.0) != (b_height < 0.0) {
+        crossing = a.plus(b.minus(a).times(a_height / (a_height - b_height)))
+        nearest = min(nearest, angle_to_cell(unit(crossing), cell))
+      }
+    }
+  }
+
+  nearest
 }

@@ -2,6 +2,8 @@
 
 import arrays
 import ./border { Border }
+import ./cell { Cell }
+import ./circle { Overlap, Overlaps }
 import ./grid { Triangle }
 import ./plane { Probe, Spot }
 import ./point { Point }
@@ -14,6 +16,10 @@ const max_reach = 9_000_000.0
 // A point counts as on an edge if it's this near on a face's plane, which is from 0.13 to 0.47
 // micrometers. Rounding moves the longest edge by under 0.03.
 const point_margin = 3e-14
+
+// A cell counts as touched from 0.22 to 0.79 micrometers away. That's farther than a point does, by
+// much more than a point can be outside its cell, so a covering has every point that its zone has.
+const cell_margin = 5e-14
 
 // The points that an odd number of rings enclose, and all those on a ring.
 pub type Zone { borders: [Border; 8] }
@@ -62,4 +68,21 @@ pub fn Zone.contains(self, point: Point) -> Bool {
   Spot { x, y } = Spot.toward(grid.mirrored(direction, face))
   triangle = Triangle { sides: Vector { x, y, z: 1.0 - x - y }, size: 0.0 }
   @borders[face].overlap(Probe { triangle, margin: point_margin }) != :outside
+}
+
+// A cell that an edge touches counts as partly inside, even if the zone is on both sides of that
+// edge.
+internal fn Zone.overlap(self, cell: Cell) -> Overlap {
+  @borders[cell.face()].overlap(Probe { triangle: cell.triangle(), margin: cell_margin })
+}
+
+internal fn Zone.child_overlaps(self, parent: Cell) -> Overlaps {
+  var touched: u8 = 0, partly: u8 = 0
+  for digit, triangle in parent.triangle().children() {
+    overlap = @borders[parent.face()].overlap(Probe { triangle, margin: cell_margin })
+    if overlap != :outside { touched |= u8(1) << digit }
+    if overlap == :partly { partly |= u8(1) << digit }
+  }
+
+  Overlaps { touched, partly }
 }

@@ -91,15 +91,15 @@ proof fn lowest_digit(digits: u8) {
 }
 
 // The cells that a search starts with, whatever its budget.
-pub spec fn least_budget(circle: Circle, finest_level: Level) -> Int {
-  first_search(circle, finest_level)?.size() else 0
+pub spec fn least_budget(region: Region, finest_level: Level) -> Int {
+  first_search(region, finest_level)?.size() else 0
 }
 
 // Why a tighter budget is only coarser: every budget makes the same splits, until it stops.
 
 // Says whether a search still has the leaf when it reaches a split that it has no room for.
-pub spec fn is_left_in(circle: Circle, budget: Int, finest_level: Level, leaf: Cell) -> Bool {
-  first_search(circle, finest_level) is some(search) and search.ends_up_with(budget, leaf)
+pub spec fn is_left_in(region: Region, budget: Int, finest_level: Level, leaf: Cell) -> Bool {
+  first_search(region, finest_level) is some(search) and search.ends_up_with(budget, leaf)
 }
 
 spec fn Search.ends_up_with(self, budget: Int, leaf: Cell) -> Bool {
@@ -110,7 +110,7 @@ spec fn Search.ends_up_with(self, budget: Int, leaf: Cell) -> Bool {
 }
 
 // These two are optional so that a proof needn't show that they return. Neither knows the budget.
-fn first_search(circle: Circle, finest_level: Level) -> Search? { Search(circle, finest_level) }
+fn first_search(region: Region, finest_level: Level) -> Search? { Search(region, finest_level) }
 
 fn Search.after_split(self) -> Search? {
   proved require @keeps_to(@finest_level) and @candidates.size > 0
@@ -121,18 +121,18 @@ fn Search.after_split(self) -> Search? {
 }
 
 pub proof fn stopping_sooner_loses_nothing(
-  circle: Circle,
+  region: Region,
   tighter: Int,
   budget: Int,
   finest_level: Level,
 ) {
   require tighter <= budget
   claim every leaf: Cell {
-    if leaf.is_leaf() and is_left_in(circle, budget, finest_level, leaf) {
-      is_left_in(circle, tighter, finest_level, leaf)
+    if leaf.is_leaf() and is_left_in(region, budget, finest_level, leaf) {
+      is_left_in(region, tighter, finest_level, leaf)
     }
   } by {
-    if first_search(circle, finest_level) is some(search) {
+    if first_search(region, finest_level) is some(search) {
       splits_only_shrink(search, tighter, budget, leaf)
     }
   }

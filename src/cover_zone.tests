@@ -1,0 +1,167 @@
+// Coverings of zones.
+
+import arrays
+import random
+import /globecells { cover_zone }
+import ./cell { Cell, Level }
+import ./cover { BudgetTooSmall }
+import ./helpers { Path, all_cells, named, turning_point }
+import ./point { Point }
+import ./rings { Sketch, angle_between, box, micrometer, point_by_an_edge, ring, rounding }
+import ./zone { Zone }
+
+type Budget = Int where 8 <= it <= 40
+
+test "a box across a seam needs two cells, and gets the same ones however it's written" {
+  corners = box(50.0, -10.0, 60.0, 10.0)
+  east = ["0/3100", "0/3102", "0/3103", "0/311", "0/3131"]
+  west = ["2/3100", "2/3102", "2/3103", "2/311", "2/3131"]
+  for same in [corners, corners.reversed(), corners + [corners[0]]] {
+    expect cover_zone(Zone([same]), 1) fails BudgetTooSmall { needed: 2 }
+    expect cover_zone(Zone([same]), 1000, 4).cells == (east[..] + west[..]).map(name => named(name))
+  }
+}
+
+test "a lake with an island" {
+  expect cover_zone(Zone(rings.lake_with_an_island()), 10_000, 10).cells.size == 66
+}
+
+test "rings that lie apart share one budget" {
+  zone = Zone(rings.date_line_and_pole())
+  expect cover_zone(zone, each(Int.min_value(), 0, 5)) fails BudgetTooSmall { needed: 6 }
+  expect cover_zone(zone, 6, 0).cells == [0, 1, 2, 3, 5, 7].map(face => Cell.from_face(face))
+}
+
+test "a face that's just touched counts, and one that's over a micrometer away doesn't" {
+  touching = Zone([ring([(0.0, 15.0), (10.0, 10.0), (10.0, 20.0)])])
+  expect cover_zone(touching, 1) fails BudgetTooSmall { needed: 2 }
+
+  clear = Zone([ring([(each(0.000001, 1e-11), 15.0), (10.0, 10.0), (10.0, 20.0)])])
+  expect cover_zone(clear, 1).cells.size == 1
+}
+
+test "Manhattan" {
+  zone = Zone([
+    ring([
+      (40.700, -74.020),
+      (40.710, -73.975),
+      (40.797, -73.928),
+      (40.873, -73.910),
+      (40.879, -73.927),
+      (40.757, -74.008),
+    ]),
+  ])
+
+  [coarse, middle, fine] = arrays.map([20, 100, 1000], budget => cover_zone(zone, budget))
+  expect coarse.area() <= 140e6 and middle.area() <= 95e6 and 72.3e6 < fine.area() <= 76e6
+  expect middle.cells.all(each => coarse.contains(each))
+  expect fine.cells.all(each => middle.contains(each))
+}
+
+// This walks all that the covering leaves out, so unlike a sample of points it can't miss a sliver.
+test "every cell that's left out is clear of the zone" (
+  sketch: Sketch,
+  budget: Budget,
+  finest: Level,
+) {
+  all = sketch.rings()
+  covering = cover_zone(Zone(all), budget, finest)
+  expect covering.cells.size <= budget
+  expect covering.cells.all(each => each.level() <= finest)
+
+  var waiting = all_cells(0)
+  while waiting.pop() is some(next) {
+    if not covering.intersects(next) {
+      expect angle_between(next, all) > 0.2 * micrometer
+    } else if not covering.contains(next) {
+      waiting.extend(next.children() else panic("a leaf is either in or out"))
+    }
+  }
+}
+
+test "a zone needs a cell for each face that it reaches, and for no other" (sketch: Sketch) {
+  all = sketch.rings()
+  gaps = all_cells(0).map(face => angle_between(face, all))
+  expect cover_zone(Zone(all), gaps.count(gap => gap <= micrometer)) succeeds
+  expect cover_zone(Zone(all), gaps.count(gap => gap <= rounding) - 1) fails BudgetTooSmall { .. }
+}
+
+test "a tighter budget only makes a zone's covering coarser" (sketch: Sketch, budget: Budget) {
+  zone = Zone(sketch.rings())
+  coarse = cover_zone(zone, budget)
+  expect cover_zone(zone, budget + 1 + sketch.seed % 50).cells.all(fine => coarse.contains(fine))
+}
+
+test "with budget to spare, a covering is just the cells that count" (sketch: Sketch) {
+  all = sketch.rings()
+  zone = Zone(all)
+
+  // At this level the zone is only a few cells across.
+  coarsest = cover_zone(zone, 8).cells.map(each => each.level()).min() else panic("it has cells")
+  level = min(coarsest + 2, 30)
+  covering = cover_zone(zone, Int.max_value(), level)
+  var waiting = all_cells(0)
+  while waiting.pop() is some(next) {
+    if not covering.intersects(next) {
+      expect angle_between(next, all) > rounding
+    } else if next.level() == level {
+      expect covering.contains(next) and angle_between(next, all) <= micrometer
+    } else {
+      waiting.extend(next.children() else panic("it's above the finest level"))
+    }
+  }
+}
+
+// Every edge lies along the sides of cells, and every corner is where they meet.
+test "a zone that's drawn on a cell touches those around it" (path: Path) {
+  cell = path.cell()
+  if cell.level() == 0 { return }
+
+  zone = Zone([cell.corners().list()])
+  covering = cover_zone(zone, 1000, cell.level())
+  expect covering.contains(cell) and cell.neighbors().all(next => covering.contains(next))
+  expect covering.cells.sum(each => 1 << (2 * (cell.level() - each.level()))) is 11 | 13
+}
+
+// A zone's corner slides away from a cell's, until the zone only just contains a point that's
+// there.
+test "a point that a zone only just contains is in its covering, wherever the cells meet" (
+  path: Path,
+  seed: u32,
+) {
+  var rng = random.new(seed)
+  corner = path.cell().corners()[rng.below(3)]
+  point = helpers.point_from(corner, 1e-15 * F64(rng.below(3)), 7.0 * rng.float())
+  (bearing, spread) = (7.0 * rng.float(), 1.5 * rng.float())
+  (last_in, _) =
+    turning_point(0.0, micrometer, gap => wedge(point, gap, bearing, spread).contains(point))
+  zone = wedge(point, last_in, bearing, spread)
+  expect zone.contains(point) and cover_zone(zone, 1000).contains_point(point)
+}
+
+// A triangle of about 3 cm, which points at `tip` from `gap` radians away.
+fn wedge(tip: Point, gap: F64, bearing: F64, spread: F64) -> Zone {
+  Zone([
+    [
+      helpers.point_from(tip, gap, bearing),
+      helpers.point_from(tip, 5e-9, bearing - spread - 0.01),
+      helpers.point_from(tip, 5e-9, bearing + spread + 0.01),
+    ],
+  ])
+}
+
+test "a point that a zone contains is in its covering, however tight the budget" (
+  sketch: Sketch,
+  budget: Budget,
+) {
+  var rng = random.new(sketch.seed)
+  all = sketch.rings()
+  zone = Zone(all)
+  covering = cover_zone(zone, budget)
+  for angle in [0.0, 0.2 * micrometer, 0.4 * micrometer, 1e-9, 1e-4, 0.1] {
+    for _ in 0..4 {
+      point = point_by_an_edge(edit rng, all, angle)
+      if zone.contains(point) { expect covering.contains_point(point) }
+    }
+  }
+}
