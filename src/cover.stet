@@ -14,6 +14,7 @@ import ./ellipse { Depths }
 import ./grid
 import ./laws
 import ./outline { Outline, Piece, Region, Shape, has_digit, is_judged_outside }
+import ./zone { Zone }
 
 // A cell lies in one face, so a region needs a cell for each face that it touches. `needed` is the
 // smallest budget that will do, and is never more than 8.
@@ -277,7 +278,12 @@ inline fn Search.add(edit self, start: Piece) {
     proof a_wanted_leaf_is_in_a_touched_child(@outline.shape, piece, children)
     touched = children.touched.count_ones()
     if touched > 1 {
-      rank = ranks[piece.level][touched - 2][children.partly.count_ones()]
+      rank = if touched == 4 and @outline.shape.region is :zone(zone) {
+        rank_by_looking_ahead(zone, piece.cell, @finest_level)
+      } else {
+        ranks[piece.level][touched - 2][children.partly.count_ones()]
+      }
+
       candidate = Candidate { cell: piece.cell, depths: piece.depths, children, rank }
       proof keeping_a_verdict_changes_nothing(@outline.shape, piece, candidate)
       spec before = @candidates.items()
@@ -304,24 +310,57 @@ inline fn Search.add(edit self, start: Piece) {
 
 // The gain is the area that a split drops, for each cell that it adds. A child that's partly in the
 // region counts a little, since a later split can drop some of it. That weight was found by trial.
-fn gain(level: Int, touched: Int, partly: Int) -> F64 {
+// `idle_splits` have to come first, and each adds three cells and drops nothing.
+fn gain(level: Level, touched: Int, partly: Int, idle_splits: Int = 0) -> F64 {
   area = F64((2 << (2 * (max_level - level))) - 2)
-  area * (F64(4 - touched) + 0.1 * F64(partly)) / F64(touched - 1)
+  area * (F64(4 - touched) + 0.1 * F64(partly)) / F64(touched - 1 + 3 * idle_splits)
 }
 
 // How many gains are smaller than a candidate's, by its level, its 2 to 4 children that are
 // touched, and its 0 to 4 that are partly in the region.
 const ranks = rank_gains()
 
+const gains = List.filled_by(max_level * 15, i => gain(i / 15, i / 5 % 3 + 2, i % 5))
+const gains_in_order = gains.sorted()
+
+fn rank_of(gain: F64) -> u16 { u16(gains_in_order.partition_point(other => other < gain)) }
+
 fn rank_gains() -> [[[u16; 5]; 3]; max_level] {
-  gains = List.filled_by(max_level * 15, i => gain(i / 15, i / 5 % 3 + 2, i % 5))
-  in_order = gains.sorted()
   var all = [[[u16(0); 5]; 3]; max_level]
-  for i, each in gains {
-    all[i / 15][i / 5 % 3][i % 5] = u16(in_order.partition_point(other => other < each))
-  }
+  for i, each in gains { all[i / 15][i / 5 % 3][i % 5] = rank_of(each) }
 
   all
+}
+
+// This bounds the time that's spent on an edge which never has the outside next to it.
+const most_looks = 32
+
+// A zone's edge can have the zone on both sides, or go around a hole that's too small to matter,
+// and splitting along those would waste the budget. So a cell whose children are all touched is
+// ranked by the coarsest split below it that drops something.
+fn rank_by_looking_ahead(zone: Zone, start: Cell, finest_level: Level) -> u16 {
+  var waiting: List<Cell> = [start]
+  for looks in 0..=most_looks {
+    cell = waiting.get(looks) else break
+    (level, idle_splits) = (cell.level(), cell.level() - start.level())
+
+    // There may be something to drop just out of sight. It counts for half, which was found by
+    // trial.
+    if looks == most_looks { return rank_of(gain(level, 3, 3, idle_splits) / 2.0) }
+
+    Overlaps { touched, partly } = zone.child_overlaps(cell)
+    if touched != 15 {
+      return rank_of(gain(level, touched.count_ones(), partly.count_ones(), idle_splits))
+    }
+
+    if level + 1 < finest_level {
+      for digit in 0..4 {
+        if ((partly >> digit) & 1) == 1 { waiting.push(cell.child(digit)) }
+      }
+    }
+  }
+
+  0
 }
 
 fn Search.finish(take self) -> Covering {

@@ -165,3 +165,50 @@ test "a point that a zone contains is in its covering, however tight the budget"
     }
   }
 }
+
+// A square degree, as `count` by `count` boxes that share their edges.
+fn parcels(count: Int) -> List<List<Point>> {
+  at = List.filled_by(count + 1, i => F64(i) / F64(count))
+  List.filled_by(count * count, i => {
+    (row, column) = (i / count, i % count)
+    box(44.0 + at[row], 7.0 + at[column], 44.0 + at[row + 1], 7.0 + at[column + 1])
+  })
+}
+
+// The same square, with `count` holes of about a meter.
+fn ponds(count: Int) -> List<List<Point>> {
+  var rng = random.new(1)
+  parcels(1) + List.filled_by(count, _ => {
+    (south, west) = (44.1 + 0.8 * rng.float(), 7.1 + 0.8 * rng.float())
+    box(south, west, south + 1e-5, west + 1e-5)
+  })
+}
+
+test "the budget isn't wasted on shared edges, or on holes that are too small to matter" {
+  whole = Zone(parcels(1))
+  budget = each(100, 500)
+  for all in [parcels(2), parcels(30), ponds(1000)] {
+    covering = cover_zone(Zone(all), budget)
+    expect covering.cells.size > budget * 9 / 10
+    expect covering.area() < cover_zone(whole, budget * 3 / 4).area()
+  }
+}
+
+test "nor do those take much of a budget that's enough for the finest level" {
+  for all in [parcels(2), parcels(30), ponds(1000), rings.lake_with_an_island()] {
+    zone = Zone(all)
+    exact = cover_zone(zone, Int.max_value(), 12)
+    expect cover_zone(zone, exact.cells.size + 3, 12) == exact
+  }
+}
+
+test "a hole is left out once that's the best use of the budget" {
+  zone = Zone(parcels(1) + [box(44.5, 7.5, 44.52, 7.53)])
+  expect not cover_zone(zone, 2000).contains_point(Point(44.51, 7.515))
+}
+
+// Every cell on an edge has the zone all around it, so no split ever drops anything.
+test "a zone of the whole globe is the eight faces" {
+  zone = Zone(all_cells(1).map(each => each.corners().list()))
+  expect cover_zone(zone, each(8, 200)).cells == all_cells(0)
+}

@@ -16,7 +16,11 @@ pub type Outline { pub readonly shape: Shape, cap: Cap? = none }
   claim if @cap is some(made) and @shape.region is :circle(circle) { identical(made, circle.cap()) }
 
 // Unless it's large, a circle has an ellipse for each face that it touches.
-pub type Shape { region: Region, has_ellipses: Bool, ellipses: [Ellipse; 8] = [ellipse.unused; 8] }
+pub type Shape {
+  pub readonly region: Region,
+  has_ellipses: Bool,
+  ellipses: [Ellipse; 8] = [ellipse.unused; 8],
+}
 
 // A cell that's partly in the region. `children` is none unless an ellipse could tell.
 pub data Piece { cell: Cell, level: Level, depths: Depths, children: Overlaps? }
