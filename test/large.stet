@@ -1,6 +1,7 @@
 // Checks the package at sizes that the other tests don't reach, as one of its users would see it.
 
-import globecells { Cell, Circle, Covering, IndexedCovering, Point, cover }
+import globecells { Cell, Circle, Covering, IndexedCovering, Point, Zone, cover, cover_zone }
+import math { tau }
 import random
 
 data Broken { rule: Text }
@@ -46,8 +47,71 @@ fn merge_a_shuffled_globe() {
   check(Covering(cells).cells == faces, "half a million cells merge into the eight faces")
 }
 
+fn long_border() -> List<Point> {
+  List.filled_by(100_000, i => {
+    t = tau * F64(i) / 100_000.0
+    r = 3.0 + 0.2 * (500.0 * t).sin()
+    Point(47.0 + r * t.sin(), 10.0 + r * t.cos())
+  })
+}
+
+// As many corners, in rings that come in no order.
+fn many_islands() -> List<List<Point>> {
+  var rng = random.new(1)
+  List.filled_by(25_000, _ => {
+    (south, west) = (43.0 + 8.0 * rng.float(), 6.0 + 8.0 * rng.float())
+    (north, east) = (south + 0.01, west + 0.01)
+    [Point(south, west), Point(south, east), Point(north, east), Point(north, west)]
+  })
+}
+
+// Returns how long it took to make the zone, to cover it, and to ask it about a million points.
+fn use_a_large_zone(rings: [List<Point>]) -> (Duration, Duration, Duration) {
+  points = List.filled_by(1_000_000, i => {
+    Point(43.0 + 8.0 * F64(i / 1000) / 999.0, 6.0 + 8.0 * F64(i % 1000) / 999.0)
+  })
+
+  start = Clock.monotonic()
+  zone = Zone(rings)
+  made = Clock.monotonic()
+  covering = cover_zone(zone, 10_000)
+  covered = Clock.monotonic()
+  inside = points.filter(point => zone.contains(point))
+  asked = Clock.monotonic()
+  check(9000 < covering.cells.size <= 10_000, "a zone's budget is used, and kept to")
+
+  fine = cover_zone(zone, 40_000)
+  check(fine.cells.all(cell => covering.contains(cell)), "a zone's tighter budget is coarser")
+  check(inside.all(point => fine.contains_point(point)), "a zone's points are covered")
+  for ring in rings {
+    check(ring.all(corner => zone.contains(corner)), "a zone contains its corners")
+    check(ring.all(corner => fine.contains_point(corner)), "a zone's corners are covered")
+  }
+
+  Console.print(
+    "{rings.size.with_noun("ring", "rings")}: made in {(made - start).ms()} ms, covered in {(covered - made).ms()} ms, and asked in {(asked - covered).ms()} ms"
+  )
+  (made - start, covered - made, asked - covered)
+}
+
+fn use_a_long_border() {
+  zone = Zone([long_border()])
+  check(zone.contains(Point(47.0, 10.0)) and zone.contains(Point(47.0, 12.7)), "these are inside")
+  check(not zone.contains(Point(47.0, 13.3)), "this is outside")
+
+  // These are the owner's limits. A busy machine gets three tries.
+  for _ in 0..3 {
+    (making, covering, asking) = use_a_large_zone([long_border()])
+    if making < 1s and covering < 1s and asking < 2s { return }
+  }
+
+  fail Broken { rule: "a long border is quick" }
+}
+
 fn main() {
   cover_with_a_million_cells(Circle(Point(48.8566, 2.3522), 50_000.0))
   cover_with_a_million_cells(Circle(Point(-89.0, 180.0), 15_000_000.0))
   merge_a_shuffled_globe()
+  use_a_long_border()
+  _ = use_a_large_zone(many_islands())
 }
