@@ -27,6 +27,10 @@ pub fn Border.new(take rings: List<List<Spot>>) -> Border {
 }
 
 fn Border.add_rings(edit self, edit rings: [List<Spot>]) {
+  require rings.size > 0
+  claim terminates
+  decreases rings.size
+
   if rings is [only] { return @add_stretch(only) }
 
   (at, half, bounds) = (@stretches.size, rings.size / 2, Bounds(rings.join([])))
@@ -37,7 +41,11 @@ fn Border.add_rings(edit self, edit rings: [List<Spot>]) {
   @stretches[at].parts = @stretches.size - at - 1
 }
 
+// allow(deep-input): Each call has half as many edges.
 fn Border.add_stretch(edit self, corners: [Spot]) {
+  claim terminates
+  decreases corners.size
+
   (at, edges) = (@stretches.size, corners.size - 1)
   @stretches.push(Stretch { bounds: Bounds(corners), from: corners[0], to: corners[edges] })
   if edges <= most_edges {

@@ -267,6 +267,9 @@ inline fn Search.add(edit self, start: Piece) {
   while piece.level < @finest_level {
     invariant piece.level == piece.cell.level() <= @finest_level
     invariant work_at(piece.level) <= work_at(start.level)
+    invariant every leaf: Cell {
+      if leaf.is_leaf() and piece.cell.contains(leaf) { start.cell.contains(leaf) }
+    }
 
     invariant every leaf: Cell {
       if leaf.is_leaf() and wants(@outline.shape, start, leaf) {
@@ -339,6 +342,9 @@ const most_looks = 32
 // and splitting along those would waste the budget. So a cell whose children are all touched is
 // ranked by the coarsest split below it that drops something.
 fn rank_by_looking_ahead(zone: Zone, start: Cell, finest_level: Level) -> u16 {
+  claim terminates
+  claim never panics
+
   var waiting: List<Cell> = [start]
   for looks in 0..=most_looks {
     cell = waiting.get(looks) else break

@@ -40,8 +40,13 @@ pub InvalidZone is Shown {
 // Each of a ring's corners is joined to the next, and the last to the first, by the shortest way
 // over the globe. A ring encloses its smaller side, whichever way it runs.
 pub fn Zone.new(rings: [List<Point>]) -> Zone fails InvalidZone {
+  claim succeeds == (rings.size > 0 and every ring in rings { is_sound(ring) })
+  claim if fails InvalidZone(why) { is_the_first_fault(why, rings) }
+
   if rings.is_empty() { fail :no_rings }
   for at, ring in rings {
+    invariant every earlier in rings[..at] { is_sound(earlier) }
+
     if not has_three_places(ring) { fail :too_few_places(at) }
     if ring.any(corner => ring[0].distance_to(corner) > max_reach) { fail :corner_too_far(at) }
   }
@@ -54,7 +59,37 @@ pub fn Zone.new(rings: [List<Point>]) -> Zone fails InvalidZone {
   }
 }
 
+spec fn is_sound(ring: [Point]) -> Bool { has_three_that_differ(ring) and is_in_reach(ring) }
+
+spec fn has_three_that_differ(ring: [Point]) -> Bool {
+  any a in ring {
+    any b in ring {
+      any c in ring {
+        not (a.is_same_place(b) or b.is_same_place(c) or c.is_same_place(a))
+      }
+    }
+  }
+}
+
+spec fn is_in_reach(ring: [Point]) -> Bool {
+  every corner in ring { not (ring[0].distance_to(corner) > 9_000_000.0) }
+}
+
+spec fn is_the_first_fault(why: InvalidZone, rings: [List<Point>]) -> Bool {
+  match why {
+    :no_rings => rings.is_empty()
+    :too_few_places(at) => is_first_unsound(at, rings) and not has_three_that_differ(rings[at])
+    :corner_too_far(at) => is_first_unsound(at, rings) and has_three_that_differ(rings[at])
+  }
+}
+
+spec fn is_first_unsound(at: Int, rings: [List<Point>]) -> Bool {
+  0 <= at < rings.size and not is_sound(rings[at]) and every ring in rings[..at] { is_sound(ring) }
+}
+
 fn has_three_places(ring: [Point]) -> Bool {
+  claim result == has_three_that_differ(ring)
+
   first = ring.first() else return false
   second = ring.first_where(corner => not corner.is_same_place(first)) else return false
   ring.any(corner => not corner.is_same_place(first) and not corner.is_same_place(second))
@@ -63,6 +98,9 @@ fn has_three_places(ring: [Point]) -> Bool {
 // Says whether a point is inside the zone or on an edge. One that's outside by less than a
 // micrometer may count too.
 pub fn Zone.contains(self, point: Point) -> Bool {
+  claim terminates
+  claim never panics
+
   direction = point.direction()
   face = Int(grid.face_toward(direction))
   Spot { x, y } = Spot.toward(grid.mirrored(direction, face))
