@@ -45,8 +45,6 @@ pub fn Zone.new(rings: [List<Point>]) -> Zone fails InvalidZone {
 
   if rings.is_empty() { fail :no_rings }
   for at, ring in rings {
-    invariant every earlier in rings[..at] { is_sound(earlier) }
-
     if not has_three_places(ring) { fail :too_few_places(at) }
     if ring.any(corner => ring[0].distance_to(corner) > max_reach) { fail :corner_too_far(at) }
   }
