@@ -134,20 +134,31 @@ test "a point that a zone only just contains is in its covering, wherever the ce
   point = helpers.point_from(corner, 1e-15 * F64(rng.below(3)), 7.0 * rng.float())
   (bearing, spread) = (7.0 * rng.float(), 1.5 * rng.float())
   (last_in, _) =
-    turning_point(0.0, micrometer, gap => wedge(point, gap, bearing, spread).contains(point))
-  zone = wedge(point, last_in, bearing, spread)
+    turning_point(0.0, micrometer, gap => Zone(wedge(point, gap, bearing, spread)).contains(point))
+  zone = Zone(wedge(point, last_in, bearing, spread))
   expect zone.contains(point) and cover_zone(zone, 1000).contains_point(point)
 }
 
+test "a cell that's only just over a micrometer from a zone doesn't count" (path: Path, seed: u32) {
+  var rng = random.new(seed)
+  leaf = Cell.at(path.cell().center())
+  for corner in leaf.corners() {
+    all = wedge(corner, 1.001 * micrometer, 7.0 * rng.float(), 1.5 * rng.float())
+    if angle_between(leaf, all) > micrometer {
+      expect not cover_zone(Zone(all), 1000).contains(leaf)
+    }
+  }
+}
+
 // A triangle of about 3 cm, which points at `tip` from `gap` radians away.
-fn wedge(tip: Point, gap: F64, bearing: F64, spread: F64) -> Zone {
-  Zone([
+fn wedge(tip: Point, gap: F64, bearing: F64, spread: F64) -> List<List<Point>> {
+  [
     [
       helpers.point_from(tip, gap, bearing),
       helpers.point_from(tip, 5e-9, bearing - spread - 0.01),
       helpers.point_from(tip, 5e-9, bearing + spread + 0.01),
     ],
-  ])
+  ]
 }
 
 test "a point that a zone contains is in its covering, however tight the budget" (
