@@ -45,4 +45,5 @@ None.
 - With budget to spare, a zone's covering holds exactly the cells of the finest level that count.
   With less, it's about as tight as the budget allows.
 - A zone of 100,000 corners is made in under a second, covered with a budget of 10,000 in under a
-  second, and asked about a million points in under two.
+  second, and asked about a million points in under two. That's for a real border: README.md has the
+  shapes that are slower.

@@ -35,9 +35,10 @@ demo/main.stet searches a sorted list of landmarks that way.
 | Go sideways | `neighbors()`, or `neighbor(side)` with `:x`, `:y` or `:z` |
 | Test ancestry | `contains(other)`, `intersects(other)`, `range_first()`, `range_last()` |
 | Get a covering | `cover(Circle(center, meters), budget, finest_level = 30)`, `Covering(cells)` |
+| Get one for a zone | `cover_zone(Zone(rings), budget, finest_level = 30)` |
 | Use it | `cells`, `contains(cell)`, `intersects(cell)`, `contains_point(point)`, `area()` |
 | Index one that you keep | `IndexedCovering(covering)`, with `contains(cell)`, `contains_point(point)` and `covering` |
-| Measure | `point.distance_to(other)`, `circle.contains(point)` |
+| Measure | `point.distance_to(other)`, `circle.contains(point)`, `zone.contains(point)` |
 
 - A covering holds more than its circle: on average, 2.1 times the area with 8 cells, 1.4 with 20
   and 1.1 with 100. Test what you find with `circle.contains`.
@@ -45,14 +46,48 @@ demo/main.stet searches a sorted list of landmarks that way.
   which matters once they don't all fit in the cache. It doesn't help for points on the region's
   very edge. An index adds about 2 bytes for each cell, or up to 10 if the cells are far apart,
   and takes about 15 ns a cell to build.
-- **A budget of 8 or more always works.** With less, `cover` fails with `BudgetTooSmall { needed }`
-  if the circle touches more faces than that. Faces meet at the equator and at longitudes 0, 90,
-  180 and -90.
+- **A budget of 8 or more always works.** With less, `cover` and `cover_zone` fail with
+  `BudgetTooSmall { needed }` if the circle or zone touches more faces than that. Faces meet at the
+  equator and at longitudes 0, 90, 180 and -90.
 - `Point` refuses a latitude past a pole, and `Circle` a negative radius. Both refuse NaN.
 - Check a level that comes from outside with `Level.of(n)`, since one that isn't 0 to 30 panics. Put
   a limit on such a budget too: `cover` can take over 30 bytes for each cell of it.
 - The globe is a sphere of the Earth's mean radius. Real distances differ by up to about 0.6%, so
   add that to a radius if it matters.
+
+## Zones
+
+A zone is drawn by the corners of one or more rings. A point is in it if an odd number of rings
+enclose it, so a ring within a ring is a hole. Every edge is in the zone, a hole's too.
+
+```stet
+import geo/globecells { Point, Zone, cover_zone }
+
+fn main() {
+  park = Zone([
+    [Point(48.0, 2.0), Point(48.0, 3.0), Point(49.0, 3.0), Point(49.0, 2.0)],
+    [Point(48.2, 2.2), Point(48.2, 2.8), Point(48.8, 2.8), Point(48.8, 2.2)],  // A lake
+  ])
+
+  Console.print("{park.contains(Point(48.1, 2.5))}")  // On land: true
+  Console.print("{park.contains(Point(48.5, 2.5))}")  // In the lake: false
+
+  // At most 100 cells that hold all of the park. Test what you find in them with `park.contains`.
+  for piece in cover_zone(park, 100).cells { Console.print("{piece}") }
+}
+```
+
+- **An edge doesn't follow a line of latitude.** It takes the shortest way over the globe, which bows
+  toward the pole. The edge from (60, -10) to (60, 10) passes (60.38, 0), 42 km to the north. To
+  follow a line of latitude, put more corners along it.
+- **Where two rings overlap, the overlap is outside.** For the union of two areas, make a zone of
+  each. Rings that lie apart, or only share edges, can go in one.
+- A ring encloses its smaller side, whichever way it runs. It may cross itself or longitude 180, go
+  around a pole, and end by repeating its first corner.
+- `Zone` fails with an `InvalidZone`. That's `:no_rings`, `:too_few_places(ring)` for fewer than three
+  different places, or `:corner_too_far(ring)` for a corner over 9,000 km from its ring's first.
+  `ring` is the first faulty one, counted from 0.
+- A point that's outside by less than a micrometer may get either answer, but always the same one.
 
 ## The numbers
 
@@ -90,6 +125,17 @@ bench/load.stet is a location service's busy spell. It takes 2.7 s, or 1.3 s wit
 | Covering 200,000 circles | 0.3 s |
 | Testing 10 million points against them | 0.12 s |
 
+test/large.stet times two zones of 100,000 corners:
+
+| Zone | `Zone` | `cover_zone`, with a budget of 10,000 | A million calls of `contains` |
+|-|-|-|-|
+| One wavy border | 0.06 s | 0.17 s | 0.23 s |
+| 25,000 islands | 0.13 s | 0.14 s | 0.9 s |
+
+A call takes longer the more stretches of border surround its point. With as many corners, `contains`
+takes 8 µs in a star of 25,000 spikes, 0.5 ms in rings that are nested 25,000 deep, and 2 ms in a
+random scribble. Covering those slows down in step.
+
 ## What's proved
 
 These hold for every call that returns. None of them says that any floating point is accurate.
@@ -113,14 +159,20 @@ These hold for every call that returns. None of them says that any floating poin
   its table has at most 2n + 1 slots, whoever chose the cells.
 - `Covering(cells)`, `intersects` and both kinds of `contains` always end, and never panic.
 
-**`cover`**
+**Zones**
+- A zone is refused exactly when it has no rings or a faulty one, and the failure names the first
+  faulty ring and its fault. Which points are the same place, and how far apart two are, is only
+  tested.
+- `contains` always ends, and never panics. **Its answers are only tested.**
+
+**`cover` and `cover_zone`**
 - It never goes over its budget, doesn't refuse a budget of 8 or more, and gives no cell that's
   finer than `finest_level`.
 - A refusal's `needed` is the smallest budget that works, and every larger one works too.
-- It only leaves out cells that the geometry judged to be outside the circle, however tight the
-  budget. **That those really are outside is only tested.**
-- For one circle and `finest_level`, a smaller budget's covering contains a larger one's.
-- It always ends. It can only panic where `Cell.at` could, in finding the center's leaf.
+- It only leaves out cells that the geometry judged to be outside the circle or zone, however
+  tight the budget. **That those really are outside is only tested.**
+- For one circle or zone and one `finest_level`, a smaller budget's covering contains a larger one's.
+- It always ends. It can only panic where `Cell.at` could, in finding a circle's center's leaf.
 
 ## What's only tested
 
@@ -137,6 +189,15 @@ are on or near seams and poles, and circles from a single point to the whole glo
   src/plain.tests, and those of `Cell.at` and `cover` with checksums from the first version.
 - For `Cell.at` and `cover`, tests also find the very spot where the full calculation's answer
   changes, and see that the estimate gives up well before it.
+- **A zone contains every point that's inside it or on an edge, and none that's over a micrometer
+  outside.** The model, in src/rings.tests, counts how often each ring winds around the point. The
+  rings cross themselves and each other, and are from a micrometer to most of a hemisphere across.
+  Their order and direction don't change an answer, even at the spot where it turns.
+- **A zone's covering has every point that the zone contains,** even one that it only just does. The
+  test measures the distance to every cell that was left out. With budget to spare, the covering has
+  just the cells that the zone touches, to within a micrometer, and so does the count in `needed`.
+- A zone's covering is about as tight as its budget allows, even if the zone has many shared edges or
+  tiny holes.
 - An index has at most 16 blocks, and one more for every 32 cells. Building it ends, even for cells
   that were chosen to slow it down. It tries multipliers until one fits.
 - No other call panics. Arithmetic that isn't proved safe is checked at run time, and so is the

@@ -51,3 +51,20 @@ test "a covering of all but one leaf has every point but that leaf's" {
     expect covering.contains_point(piece.center()) and indexed.contains_point(piece.center())
   }
 }
+
+test "the README's zone with a hole" {
+  park = Zone([
+    [Point(48.0, 2.0), Point(48.0, 3.0), Point(49.0, 3.0), Point(49.0, 2.0)],
+    [Point(48.2, 2.2), Point(48.2, 2.8), Point(48.8, 2.8), Point(48.8, 2.2)],
+  ])
+
+  covering = cover_zone(park, 100)
+  expect park.contains(Point(48.1, 2.5)) and covering.contains_point(Point(48.1, 2.5))
+  expect not park.contains(Point(48.5, 2.5)) and not covering.contains_point(Point(48.5, 2.5))
+}
+
+test "a zone's refusal names its ring" {
+  expect "{InvalidZone.too_few_places(1)}" == "ring 1 has fewer than three different places"
+  expect "{InvalidZone.corner_too_far(0)}"
+    == "ring 0 has a corner that's over 9,000 km from its first"
+}
