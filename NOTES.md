@@ -34,7 +34,8 @@ None.
 
 ### Zones
 - A ring encloses its smaller side, and the point opposite its first corner is outside. Where it
-  crosses itself, inside and outside swap at each edge. One that lies along a line is just that line.
+  crosses itself, inside and outside swap at each edge. One that lies along a line is just that
+  line.
 - A point is in a zone if an odd number of rings enclose it, or if it's on any edge, a hole's too.
 - A corner at the same place as the one before it is ignored.
 - A zone is refused if it has no rings, if a ring has fewer than three different places, or if a

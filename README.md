@@ -77,16 +77,16 @@ fn main() {
 }
 ```
 
-- **An edge doesn't follow a line of latitude.** It takes the shortest way over the globe, which bows
-  toward the pole. The edge from (60, -10) to (60, 10) passes (60.38, 0), 42 km to the north. To
-  follow a line of latitude, put more corners along it.
+- **An edge doesn't follow a line of latitude.** It takes the shortest way over the globe, which
+  bows toward the pole. The edge from (60, -10) to (60, 10) passes (60.38, 0), 42 km to the north.
+  To follow a line of latitude, put more corners along it.
 - **Where two rings overlap, the overlap is outside.** For the union of two areas, make a zone of
   each. Rings that lie apart, or only share edges, can go in one.
 - A ring encloses its smaller side, whichever way it runs. It may cross itself or longitude 180, go
   around a pole, and end by repeating its first corner.
-- `Zone` fails with an `InvalidZone`. That's `:no_rings`, `:too_few_places(ring)` for fewer than three
-  different places, or `:corner_too_far(ring)` for a corner over 9,000 km from its ring's first.
-  `ring` is the first faulty one, counted from 0.
+- `Zone` fails with an `InvalidZone`. That's `:no_rings`, `:too_few_places(ring)` for fewer than
+  three different places, or `:corner_too_far(ring)` for a corner over 9,000 km from its ring's
+  first. `ring` is the first faulty one, counted from 0.
 - A point that's outside by less than a micrometer may get either answer, but always the same one.
 
 ## The numbers
@@ -132,9 +132,9 @@ test/large.stet times two zones of 100,000 corners:
 | One wavy border | 0.06 s | 0.17 s | 0.23 s |
 | 25,000 islands | 0.13 s | 0.14 s | 0.9 s |
 
-A call takes longer the more stretches of border surround its point. With as many corners, `contains`
-takes 8 µs in a star of 25,000 spikes, 0.5 ms in rings that are nested 25,000 deep, and 2 ms in a
-random scribble. Covering those slows down in step.
+A call takes longer the more stretches of border surround its point. With as many corners,
+`contains` takes 8 µs in a star of 25,000 spikes, 0.5 ms in rings that are nested 25,000 deep, and
+2 ms in a random scribble. Covering those slows down in step.
 
 ## What's proved
 
@@ -171,7 +171,8 @@ These hold for every call that returns. None of them says that any floating poin
 - A refusal's `needed` is the smallest budget that works, and every larger one works too.
 - It only leaves out cells that the geometry judged to be outside the circle or zone, however
   tight the budget. **That those really are outside is only tested.**
-- For one circle or zone and one `finest_level`, a smaller budget's covering contains a larger one's.
+- For one circle or zone and one `finest_level`, a smaller budget's covering contains a larger
+  one's.
 - It always ends. It can only panic where `Cell.at` could, in finding a circle's center's leaf.
 
 ## What's only tested
@@ -196,8 +197,8 @@ are on or near seams and poles, and circles from a single point to the whole glo
 - **A zone's covering has every point that the zone contains,** even one that it only just does. The
   test measures the distance to every cell that was left out. With budget to spare, the covering has
   just the cells that the zone touches, to within a micrometer, and so does the count in `needed`.
-- A zone's covering is about as tight as its budget allows, even if the zone has many shared edges or
-  tiny holes.
+- A zone's covering is about as tight as its budget allows, even if the zone has many shared edges
+  or tiny holes.
 - An index has at most 16 blocks, and one more for every 32 cells. Building it ends, even for cells
   that were chosen to slow it down. It tries multipliers until one fits.
 - No other call panics. Arithmetic that isn't proved safe is checked at run time, and so is the
