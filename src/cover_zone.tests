@@ -1,6 +1,5 @@
 // Coverings of zones.
 
-import arrays
 import random
 import /globecells { cover_zone }
 import ./cell { Cell, Level }
@@ -52,7 +51,7 @@ test "Manhattan" {
     ]),
   ])
 
-  [coarse, middle, fine] = arrays.map([20, 100, 1000], budget => cover_zone(zone, budget))
+  (coarse, middle, fine) = (cover_zone(zone, 20), cover_zone(zone, 100), cover_zone(zone, 1000))
   expect coarse.area() <= 140e6 and middle.area() <= 95e6 and 72.3e6 < fine.area() <= 76e6
   expect middle.cells.all(each => coarse.contains(each))
   expect fine.cells.all(each => middle.contains(each))

@@ -1,6 +1,5 @@
 // Zones that are drawn by their corners.
 
-import arrays
 import ./border { Border }
 import ./cell { Cell }
 import ./circle { Overlap, Overlaps }
@@ -50,11 +49,13 @@ pub fn Zone.new(rings: [List<Point>]) -> Zone fails InvalidZone {
   }
 
   directions = rings.map(ring => ring.map(corner => corner.direction()))
-  Zone {
-    borders: arrays.map([0, 1, 2, 3, 4, 5, 6, 7], face => {
-      Border(directions.map(ring => plane.flatten(ring, face)).filter(ring => not ring.is_empty()))
-    }),
+  var borders = [Border([]); 8]
+  for face in 0..8 {
+    flat = directions.map(ring => plane.flatten(ring, face))
+    borders[face] = Border(flat.filter(ring => not ring.is_empty()))
   }
+
+  Zone { borders }
 }
 
 spec fn is_sound(ring: [Point]) -> Bool { has_three_that_differ(ring) and is_in_reach(ring) }
