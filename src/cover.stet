@@ -281,7 +281,8 @@ inline fn Search.add(edit self, start: Piece) {
     proof a_wanted_leaf_is_in_a_touched_child(@outline.shape, piece, children)
     touched = children.touched.count_ones()
     if touched > 1 {
-      rank = if touched == 4 and @outline.shape.region is :zone(zone) {
+      // Testing `touched` first would cost a circle a branch that is hard to predict.
+      rank = if @outline.shape.region is :zone(zone) and touched == 4 {
         rank_by_looking_ahead(zone, piece.cell, @finest_level)
       } else {
         ranks[piece.level][touched - 2][children.partly.count_ones()]
