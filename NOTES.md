@@ -12,8 +12,9 @@ None.
 6. A covering is sorted, has no overlaps, and has a parent in place of any four siblings.
 7. A covering says that it contains a cell exactly when it holds all of that cell, with an index or
    without one.
-8. A zone contains every point that's inside it or on an edge, and none that's over a micrometer
-   outside, whichever way its rings run and in whatever order they come.
+8. A zone contains every point that's inside it or within its tolerance of an edge, and no other
+   that's over a micrometer beyond the tolerance, whichever way its rings run and in whatever order
+   they come.
 9. If a zone says that it contains a point, every covering of that zone contains the point.
 
 ## Other rules
@@ -36,12 +37,19 @@ None.
 - A ring encloses its smaller side, and the point opposite its first corner is outside. Where it
   crosses itself, inside and outside swap at each edge. One that lies along a line is just that
   line.
-- A point is in a zone if an odd number of rings enclose it, or if it's on any edge, a hole's too.
+- A point is in a zone if an odd number of rings enclose it, or if it's no farther than the
+  tolerance from any edge, a hole's too. That's over the globe, to the edge's nearest point.
+- A tolerance only ever adds, even where two rings' tolerances overlap. It may close a hole.
 - A corner at the same place as the one before it is ignored.
 - A zone is refused if it has no rings, if a ring has fewer than three different places, or if a
   corner is over 9,000 km from its ring's first. The failure names the first faulty ring, counted
   from 0. If that ring has both faults, it has too few places.
-- A point that's outside by less than a micrometer may get either answer, but always the same one.
+- A tolerance is from 0 to 1,000 meters, and 0 if it isn't given. Any other is refused, and so is
+  one that isn't a number. A fault in the rings, or having none, is reported first.
+- A point that's beyond the tolerance by less than a micrometer may get either answer, but always
+  the same one.
+- What a tolerance adds is part of the zone, so a covering holds it too. One that reaches across a
+  seam needs a cell for the face there, so it can raise the smallest budget that works.
 - A cell or a face that a zone just touches counts, and one that's over a micrometer away doesn't.
 - With budget to spare, a zone's covering holds exactly the cells of the finest level that count.
   With less, it's about as tight as the budget allows.
