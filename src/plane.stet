@@ -15,6 +15,9 @@ pub fn Spot.toward(direction: Vector) -> Spot {
   Spot { x: (direction.x / sum + 2.0) - 2.0, y: (direction.y / sum + 2.0) - 2.0 }
 }
 
+// It isn't a unit vector.
+pub fn Spot.direction(self) -> Vector { Vector { x: @x, y: @y, z: 1.0 - @x - @y } }
+
 fn Spot.dot(self, other: Spot) -> F64 { @x * other.x + @y * other.y }
 
 // Rings are cut off this far outside a face, so that the edges along the cut touch nothing in it.

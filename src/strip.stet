@@ -1,0 +1,53 @@
+// What lies within some distance of an edge. The edge is on a face's plane, but the distance is
+// measured over the globe.
+
+import ./grid { Triangle }
+import ./plane { Probe, Spot }
+import ./vector { Vector }
+
+// An edge, and all that's near enough to it, so its ends are round. `reach` is the sine of the
+// greatest angle from the edge. Every answer is the same whichever way the edge runs, even in how
+// it rounds.
+pub data Strip { from: Spot, to: Spot, reach: F64 }
+
+pub fn Strip.contains(self, spot: Spot) -> Bool {
+  is_near_edge(spot.direction(), @from.direction(), @to.direction(), @reach)
+}
+
+// Unless the edge meets the triangle, they're nearest at a corner of one of them.
+pub fn Strip.touches(self, triangle: Triangle) -> Bool {
+  if (Probe { triangle, margin: 0.0 }).touches(@from, @to) { return true }
+
+  (from, to, corners) = (@from.direction(), @to.direction(), triangle.corners())
+  for i, corner in corners {
+    next = corners[(i + 1) % 3]
+    if is_near_edge(corner, from, to, @reach)
+        or is_beside(from, corner, next, @reach)
+        or is_beside(to, corner, next, @reach) {
+      return true
+    }
+  }
+
+  false
+}
+
+// These take directions of any length. They compare sines, since the cosine of any angle below 1e-8
+// rounds to 1, and no two spots on a face are nearly opposite.
+inline fn is_near_edge(at: Vector, from: Vector, to: Vector, reach: F64) -> Bool {
+  is_near(at, from, reach) or is_near(at, to, reach) or is_beside(at, from, to, reach)
+}
+
+inline fn is_near(at: Vector, other: Vector, reach: F64) -> Bool {
+  normal = at.cross(other)
+  normal.dot(normal) <= reach * reach * at.dot(at) * other.dot(other)
+}
+
+// Says whether `at` is near the edge's great circle, at a point between the edge's ends.
+inline fn is_beside(at: Vector, from: Vector, to: Vector, reach: F64) -> Bool {
+  // Subtracting first is exact, and keeps the digits of a short edge.
+  normal = from.plus(to).cross(to.minus(from))
+  height = normal.dot(at)
+  height * height <= reach * reach * at.dot(at) * normal.dot(normal)
+    and normal.cross(from).dot(at) > 0.0
+    and normal.cross(to).dot(at) < 0.0
+}
