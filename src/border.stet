@@ -7,7 +7,9 @@
 // opened.
 
 import ./circle { Overlap }
+import ./grid { Triangle }
 import ./plane { Bounds, Probe, Spot }
+import ./strip { Strip }
 
 // Each stretch is followed by those that it's divided into.
 pub type Border { stretches: List<Stretch> = [] }
@@ -77,4 +79,28 @@ pub fn Border.overlap(self, probe: Probe) -> Overlap {
   }
 
   if is_inside { :inside } else { :outside }
+}
+
+// Says whether the strip along some edge passes a test. Only a strip that touches `triangle` may
+// pass, and if one does, so must any that has it inside. Then a stretch can be skipped if the strip
+// around its box fails.
+pub fn Border.any_strip(self, reach: F64, triangle: Triangle, passes: fn(Strip) -> Bool) -> Bool {
+  // This is much quicker than a strip, but can reach nearly four times as far.
+  probe = Probe { triangle, margin: 1.5 * reach }
+  var at = 0
+  while at < @stretches.size {
+    stretch = @stretches[at]
+    at += 1
+    if not (probe.may_touch(stretch.bounds) and passes(Strip.around(stretch.bounds, reach))) {
+      at += stretch.parts
+      continue
+    }
+
+    for i in 1..stretch.corners.size {
+      (from, to) = (stretch.corners[i - 1], stretch.corners[i])
+      if probe.touches(from, to) and passes(Strip { from, to, reach }) { return true }
+    }
+  }
+
+  false
 }

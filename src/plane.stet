@@ -123,6 +123,17 @@ pub fn Bounds.new(spots: [Spot]) -> Bounds {
   Bounds { axis, along: span_of(spots, axis), across: span_of(spots, axis.turned()) }
 }
 
+// The ends of the line down the middle of the box, and how many radians from that line the box
+// reaches at most. A step on the plane is at most three times as long on the globe.
+pub fn Bounds.spine(self) -> (Spot, Spot, F64) {
+  middle = (@across.low + @across.high) / 2.0
+  (@spot_at(@along.low, middle), @spot_at(@along.high, middle), 3.0 * (@across.high - middle))
+}
+
+fn Bounds.spot_at(self, along: F64, across: F64) -> Spot {
+  Spot { x: along * @axis.x - across * @axis.y, y: along * @axis.y + across * @axis.x }
+}
+
 pub fn Bounds.how_far_along(self, spot: Spot) -> F64 { spot.dot(@axis) }
 
 fn Spot.turned(self) -> Spot { Spot { x: -@y, y: @x } }

@@ -2,13 +2,19 @@
 // measured over the globe.
 
 import ./grid { Triangle }
-import ./plane { Probe, Spot }
+import ./plane { Bounds, Probe, Spot }
 import ./vector { Vector }
 
 // An edge, and all that's near enough to it, so its ends are round. `reach` is the sine of the
 // greatest angle from the edge. Every answer is the same whichever way the edge runs, even in how
 // it rounds.
 pub data Strip { from: Spot, to: Spot, reach: F64 }
+
+// A strip that has in it the strip of any edge in the box.
+pub fn Strip.around(bounds: Bounds, reach: F64) -> Strip {
+  (from, to, spread) = bounds.spine()
+  Strip { from, to, reach: reach + spread }
+}
 
 pub fn Strip.contains(self, spot: Spot) -> Bool {
   is_near_edge(spot.direction(), @from.direction(), @to.direction(), @reach)
