@@ -68,3 +68,10 @@ test "a zone's refusal names its ring" {
   expect "{InvalidZone.corner_too_far(0)}"
     == "ring 0 has a corner that's over 9,000 km from its first"
 }
+
+test "a zone's refusal says when the tolerance is at fault" {
+  corners = [Point(48.0, 2.0), Point(48.0, 3.0), Point(49.0, 3.0)]
+  expect Zone([corners], tolerance: -1.0) fails :tolerance(_)
+  expect "{InvalidZone.tolerance(-1.0)}"
+    == "a tolerance has to be from 0 to 1,000 meters, and -1 isn't"
+}

@@ -222,3 +222,13 @@ test "a zone of the whole globe is the eight faces" {
   zone = Zone(all_cells(1).map(each => each.corners().list()))
   expect cover_zone(zone, each(8, 200)).cells == all_cells(0)
 }
+
+test "a covering has what a tolerance adds, even on a face that no ring reaches" {
+  zone = Zone([box(0.0001, 179.0, 1.0, 179.9999)], 25.0)
+  expect cover_zone(zone, 3) fails BudgetTooSmall { needed: 4 }
+
+  covering = cover_zone(zone, each(4, 100, 2000))
+  for point in ring([(-0.0001, 179.5), (0.5, -179.9999), (-0.00001, -179.99999)]) {
+    expect zone.contains(point) and covering.contains_point(point)
+  }
+}

@@ -21,6 +21,7 @@ pub fn Spot.direction(self) -> Vector { Vector { x: @x, y: @y, z: 1.0 - @x - @y 
 fn Spot.dot(self, other: Spot) -> F64 { @x * other.x + @y * other.y }
 
 // Rings are cut off this far outside a face, so that the edges along the cut touch nothing in it.
+// That's over 6 km, which has to be more than any zone's tolerance.
 const apron = 1.0 / 1024.0
 
 // The corners of a flat ring that has the same inside and edges on `face` as a ring of unit vectors

@@ -1,12 +1,11 @@
 // Zones that are drawn by their corners.
 
 import ./border { Border }
-import ./cell { Cell }
+import ./cell { Cell, Face }
 import ./circle { Overlap, Overlaps }
 import ./grid { Triangle }
 import ./plane { Probe, Spot }
-import ./point { Point }
-import ./vector { Vector }
+import ./point { Point, earth_radius }
 
 // How far a corner may be from its ring's first, in meters. That's less than a quarter of the way
 // around the globe, so a ring lies in one hemisphere, and has a smaller side.
@@ -20,11 +19,20 @@ const point_margin = 3e-14
 // much more than a point can be outside its cell, so a covering has every point that its zone has.
 const cell_margin = 5e-14
 
-// The points that an odd number of rings enclose, and all those on a ring.
-pub type Zone { borders: [Border; 8] }
+// In meters. A face's border only has the edges that are within `plane.apron` of the face.
+const max_tolerance = 1000.0
 
-// The number is that of the first faulty ring, counted from 0.
-pub type InvalidZone = no_rings | too_few_places(Int) | corner_too_far(Int)
+// A tolerance has margins for the same reasons. These are in radians, and come to 0.32 and 0.64
+// micrometers.
+const point_leeway = 5e-14
+const cell_leeway = 1e-13
+
+// The points that an odd number of rings enclose, and all those within a tolerance of a ring.
+// `reach` is the sine of the tolerance's angle.
+pub type Zone { borders: [Border; 8], reach: F64 }
+
+// A whole number is that of the first faulty ring, counted from 0.
+pub type InvalidZone = no_rings | too_few_places(Int) | corner_too_far(Int) | tolerance(F64)
 
 pub InvalidZone is Shown {
   fn text(self) -> Text {
@@ -32,21 +40,25 @@ pub InvalidZone is Shown {
       :no_rings => "a zone needs at least one ring"
       :too_few_places(ring) => "ring {ring} has fewer than three different places"
       :corner_too_far(ring) => "ring {ring} has a corner that's over 9,000 km from its first"
+      :tolerance(meters) => "a tolerance has to be from 0 to 1,000 meters, and {meters} isn't"
     }
   }
 }
 
 // Each of a ring's corners is joined to the next, and the last to the first, by the shortest way
-// over the globe. A ring encloses its smaller side, whichever way it runs.
-pub fn Zone.new(rings: [List<Point>]) -> Zone fails InvalidZone {
-  claim succeeds == (rings.size > 0 and every ring in rings { is_sound(ring) })
-  claim if fails InvalidZone(why) { is_the_first_fault(why, rings) }
+// over the globe. A ring encloses its smaller side, whichever way it runs. The zone also has
+// every point that's within `tolerance` meters of an edge, which may be from 0 to 1,000.
+pub fn Zone.new(rings: [List<Point>], tolerance: F64 = 0.0) -> Zone fails InvalidZone {
+  claim succeeds == (are_sound(rings) and 0.0 <= tolerance <= 1000.0)
+  claim if fails InvalidZone(why) { is_the_first_fault(why, rings, tolerance) }
 
   if rings.is_empty() { fail :no_rings }
   for at, ring in rings {
     if not has_three_places(ring) { fail :too_few_places(at) }
     if ring.any(corner => ring[0].distance_to(corner) > max_reach) { fail :corner_too_far(at) }
   }
+
+  if not (0.0 <= tolerance <= max_tolerance) { fail :tolerance(tolerance) }
 
   directions = rings.map(ring => ring.map(corner => corner.direction()))
   var borders = [Border([]); 8]
@@ -55,7 +67,11 @@ pub fn Zone.new(rings: [List<Point>]) -> Zone fails InvalidZone {
     borders[face] = Border(flat.filter(ring => not ring.is_empty()))
   }
 
-  Zone { borders }
+  Zone { borders, reach: (tolerance / earth_radius).sin() }
+}
+
+spec fn are_sound(rings: [List<Point>]) -> Bool {
+  rings.size > 0 and every ring in rings { is_sound(ring) }
 }
 
 spec fn is_sound(ring: [Point]) -> Bool { has_three_that_differ(ring) and is_in_reach(ring) }
@@ -74,11 +90,12 @@ spec fn is_in_reach(ring: [Point]) -> Bool {
   every corner in ring { not (ring[0].distance_to(corner) > 9_000_000.0) }
 }
 
-spec fn is_the_first_fault(why: InvalidZone, rings: [List<Point>]) -> Bool {
+spec fn is_the_first_fault(why: InvalidZone, rings: [List<Point>], tolerance: F64) -> Bool {
   match why {
     :no_rings => rings.is_empty()
     :too_few_places(at) => is_first_unsound(at, rings) and not has_three_that_differ(rings[at])
     :corner_too_far(at) => is_first_unsound(at, rings) and has_three_that_differ(rings[at])
+    :tolerance(meters) => are_sound(rings) and identical(meters, tolerance)
   }
 }
 
@@ -94,29 +111,39 @@ fn has_three_places(ring: [Point]) -> Bool {
   ring.any(corner => not corner.is_same_place(first) and not corner.is_same_place(second))
 }
 
-// Says whether a point is inside the zone or on an edge. One that's outside by less than a
-// micrometer may count too.
+// Says whether a point is inside the zone or within its tolerance of an edge. One that's beyond
+// that by less than a micrometer may count too.
 pub fn Zone.contains(self, point: Point) -> Bool {
   claim terminates
   claim never panics
 
   direction = point.direction()
   face = Int(grid.face_toward(direction))
-  Spot { x, y } = Spot.toward(grid.mirrored(direction, face))
-  triangle = Triangle { sides: Vector { x, y, z: 1.0 - x - y }, size: 0.0 }
-  @borders[face].overlap(Probe { triangle, margin: point_margin }) != :outside
+  spot = Spot.toward(grid.mirrored(direction, face))
+  border = @borders[face]
+  triangle = Triangle { sides: spot.direction(), size: 0.0 }
+  if border.overlap(Probe { triangle, margin: point_margin }) != :outside { return true }
+
+  @reach > 0.0 and border.any_strip(@reach + point_leeway, triangle, strip => strip.contains(spot))
 }
 
 // A cell that an edge touches counts as partly inside, even if the zone is on both sides of that
 // edge.
-internal fn Zone.overlap(self, cell: Cell) -> Overlap {
-  @borders[cell.face()].overlap(Probe { triangle: cell.triangle(), margin: cell_margin })
+internal fn Zone.overlap(self, cell: Cell) -> Overlap { @overlap_on(cell.face(), cell.triangle()) }
+
+inline fn Zone.overlap_on(self, face: Face, triangle: Triangle) -> Overlap {
+  border = @borders[face]
+  drawn = border.overlap(Probe { triangle, margin: cell_margin })
+  if drawn != :outside or @reach == 0.0 { return drawn }
+
+  is_touched = border.any_strip(@reach + cell_leeway, triangle, strip => strip.touches(triangle))
+  if is_touched { :partly } else { :outside }
 }
 
 internal fn Zone.child_overlaps(self, parent: Cell) -> Overlaps {
   var touched: u8 = 0, partly: u8 = 0
   for digit, triangle in parent.triangle().children() {
-    overlap = @borders[parent.face()].overlap(Probe { triangle, margin: cell_margin })
+    overlap = @overlap_on(parent.face(), triangle)
     if overlap != :outside { touched |= u8(1) << digit }
     if overlap == :partly { partly |= u8(1) << digit }
   }

@@ -39,6 +39,20 @@ test "a refusal names the first faulty ring, and too few places before a far cor
   expect Zone([good, both, wide]) fails :too_few_places(1)
 }
 
+test "a tolerance is from 0 to 1,000 meters" {
+  good = box(48.0, 2.0, 49.0, 3.0)
+  for meters in [0.0, -0.0, 1e-320, 25.0, 1000.0] { expect Zone([good], meters) succeeds }
+  for meters in [-1.0, -1e-320, 1000.001, F64.infinity(), -F64.infinity(), 0.0 / 0.0] {
+    expect Zone([good], meters) fails :tolerance(_)
+  }
+}
+
+test "a fault in the rings comes before one in the tolerance" {
+  expect Zone([ring([(0.0, 0.0), (0.0, 81.0), (10.0, 40.0)])], -1.0) fails :corner_too_far(0)
+  expect Zone([box(48.0, 2.0, 49.0, 3.0), ring([])], -1.0) fails :too_few_places(1)
+  expect Zone([], -1.0) fails :no_rings
+}
+
 fn Zone.expect_points(self, inside: [(F64, F64)], outside: [(F64, F64)]) {
   for point in ring(inside) { expect @contains(point) }
   for point in ring(outside) { expect not @contains(point) }
@@ -163,4 +177,44 @@ test "a long border has the plain model's points" {
     expect zone.contains(point) == (angle_to_zone(point.direction(), all) == 0.0)
     expect zone.contains(point_by_an_edge(edit rng, all, 0.0))
   }
+}
+
+test "a tolerance reaches out from an edge, even a bowed one" {
+  corners = box(48.0, 2.0, 49.0, 3.0)
+  (near, far) = ([(48.5, 1.9997), (48.0009, 2.5)], [(48.5, 1.9996), (48.0008, 2.5)])
+  Zone([corners], 25.0).expect_points(inside: near[..] + [(48.5, 2.5)], outside: far)
+  for exact in [Zone([corners]), Zone([corners], 0.0)] {
+    exact.expect_points(inside: [(48.5, 2.5)], outside: near[..] + far[..])
+  }
+}
+
+test "a tolerance goes around a corner in an arc" {
+  inside = [(47.99982, 2.0), (48.0, 1.99973), (47.99985, 1.99978)]
+  Zone([box(48.0, 2.0, 49.0, 3.0)], 25.0).expect_points(inside, outside: [(47.99982, 1.99973)])
+}
+
+test "a tolerance reaches into a hole, and closes a narrow one" {
+  all = [box(48.0, 2.0, 49.0, 3.0), box(48.2, 2.2, 48.8, 2.8), box(48.1, 2.1, 48.1004, 2.1006)]
+  inside = [(48.5, 2.2003), (48.1002, 2.1003)]
+  Zone(all, 25.0).expect_points(inside, outside: [(48.5, 2.2004)])
+  expect not Zone(all, 20.0).contains(Point(48.1002, 2.1003))
+}
+
+test "a point that's within the tolerance of two rings is in the zone" {
+  all = [box(10.0, 10.0, 11.0, 11.0), box(10.0, 11.0004, 11.0, 12.0)]
+  expect Zone(all, 25.0).contains(Point(10.5, 11.0002))
+  Zone(all, 100.0)
+    .expect_points(inside: [(10.5, 11.0002), (10.5, 10.9999), (10.5, 11.0005)], outside: [])
+}
+
+test "a tolerance crosses seams, longitude 180 and a pole" {
+  (inside, outside) = ([(-0.0001, 179.5), (0.5, -179.9999)], [(-0.0002, 179.5), (0.5, -179.9998)])
+  Zone([box(0.0001, 179.0, 1.0, 179.9999)], 25.0).expect_points(inside, outside)
+  Zone([ring([(89.9999, 0.0), (89.0, -10.0), (89.0, 10.0)])], 25.0)
+    .expect_points(inside: [(90.0, 0.0), (89.9999, 180.0)], outside: [(89.9998, 180.0)])
+}
+
+test "a tolerance gives a line width, and round ends" {
+  (inside, outside) = ([(10.5, 20.009), (12.0089, 20.0)], [(10.5, 20.0092), (12.0091, 20.0)])
+  Zone([ring([(10.0, 20.0), (11.0, 20.0), (12.0, 20.0)])], 1000.0).expect_points(inside, outside)
 }
