@@ -20,6 +20,13 @@ pub fn Strip.contains(self, spot: Spot) -> Bool {
   is_near_edge(spot.direction(), @from.direction(), @to.direction(), @reach)
 }
 
+// This only tries the corners. A side can bow out of the strip between them, but within a reach of
+// 1,000 meters that's by under a millimeter, so the strip still touches every leaf in the triangle.
+pub fn Strip.holds(self, triangle: Triangle) -> Bool {
+  (from, to) = (@from.direction(), @to.direction())
+  triangle.corners().all(corner => is_near_edge(corner, from, to, @reach))
+}
+
 // Unless the edge meets the triangle, they're nearest at a corner of one of them.
 pub fn Strip.touches(self, triangle: Triangle) -> Bool {
   if (Probe { triangle, margin: 0.0 }).touches(@from, @to) { return true }

@@ -2,9 +2,9 @@
 
 import math { tau }
 import random
-import /globecells { cover_zone }
+import /globecells { BudgetTooSmall, cover, cover_zone }
 import ./cell { Cell, Level }
-import ./cover { BudgetTooSmall }
+import ./circle { Circle }
 import ./helpers { Place, all_cells, point_from, turning_point }
 import ./point { Point, earth_radius }
 import ./rings { Sketch, angle_between, angle_to_zone, micrometer, point_by_an_edge, rounding }
@@ -186,6 +186,38 @@ test "with budget to spare, a covering is just the cells within the tolerance" (
       expect covering.contains(next) and angle_between(next, all) <= plan.angle() + micrometer
     } else {
       waiting.extend(next.children() else panic("it's above the finest level"))
+    }
+  }
+}
+
+test "a dot with a tolerance is covered as tightly as the circle that it makes" (
+  place: Place,
+  budget: Budget,
+) {
+  center = place.point()
+  dot = Zone([List.filled_by(3, i => point_from(center, micrometer, F64(i)))], 1000.0)
+  expect cover_zone(dot, 10 * budget).area() < cover(Circle(center, 1000.0), 8 * budget).area()
+}
+
+test "the budget isn't spent on cells that a tolerance takes in whole" {
+  line = rings.ring([(10.0, 20.0), (10.01, 20.0), (10.02, 20.0)])
+  closed_hole = [rings.box(48.0, 2.0, 48.05, 2.05), rings.box(48.02, 2.02, 48.03, 2.03)]
+  for zone in [Zone([line], 1000.0), Zone(closed_hole, 600.0)] {
+    exact = cover_zone(zone, Int.max_value(), 19)
+    expect cover_zone(zone, exact.cells.size + 3, 19) == exact
+  }
+}
+
+test "a cell that's judged to be inside is within the tolerance" (plan: Plan) {
+  var rng = random.new(plan.sketch.seed)
+  all = plan.rings()
+  zone = Zone(all, plan.meters())
+  for _ in 0..4 {
+    point = point_by_an_edge(edit rng, all, plan.angle())
+    cells = List.filled_by(31, level => Cell.at(point, level))
+    largest = cells.first_where(cell => zone.overlap(cell) == :inside) else continue
+    for corner in largest.corners() {
+      expect angle_to_zone(corner.direction(), all) <= plan.angle() + micrometer
     }
   }
 }

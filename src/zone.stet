@@ -128,16 +128,20 @@ pub fn Zone.contains(self, point: Point) -> Bool {
 }
 
 // A cell that an edge touches counts as partly inside, even if the zone is on both sides of that
-// edge.
+// edge, unless it's all within the tolerance of one edge.
 internal fn Zone.overlap(self, cell: Cell) -> Overlap { @overlap_on(cell.face(), cell.triangle()) }
 
 inline fn Zone.overlap_on(self, face: Face, triangle: Triangle) -> Overlap {
   border = @borders[face]
   drawn = border.overlap(Probe { triangle, margin: cell_margin })
-  if drawn != :outside or @reach == 0.0 { return drawn }
+  if drawn == :inside or @reach == 0.0 { return drawn }
 
-  is_touched = border.any_strip(@reach + cell_leeway, triangle, strip => strip.touches(triangle))
-  if is_touched { :partly } else { :outside }
+  reach = @reach + cell_leeway
+  if drawn == :outside and not border.any_strip(reach, triangle, strip => strip.touches(triangle)) {
+    return :outside
+  }
+
+  if border.any_strip(reach, triangle, strip => strip.holds(triangle)) { :inside } else { :partly }
 }
 
 internal fn Zone.child_overlaps(self, parent: Cell) -> Overlaps {
