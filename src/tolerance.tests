@@ -2,10 +2,10 @@
 
 import math { tau }
 import random
-import /globecells { BudgetTooSmall, cover, cover_zone }
+import /globecells { BudgetTooSmall, cover_zone }
 import ./cell { Cell, Level }
 import ./circle { Circle }
-import ./helpers { Place, all_cells, point_from, turning_point }
+import ./helpers { Place, all_cells, any_point, point_from, turning_point }
 import ./point { Point, earth_radius }
 import ./rings { Sketch, angle_between, angle_to_zone, micrometer, point_by_an_edge, rounding }
 import ./zone { Zone }
@@ -190,13 +190,43 @@ test "with budget to spare, a covering is just the cells within the tolerance" (
   }
 }
 
-test "a dot with a tolerance is covered as tightly as the circle that it makes" (
-  place: Place,
-  budget: Budget,
-) {
-  center = place.point()
-  dot = Zone([List.filled_by(3, i => point_from(center, micrometer, F64(i)))], 1000.0)
-  expect cover_zone(dot, 10 * budget).area() < cover(Circle(center, 1000.0), 8 * budget).area()
+// A ring of about a micrometer, whose tolerance makes it a circle.
+fn dot(center: Point) -> Zone {
+  Zone([List.filled_by(3, i => point_from(center, micrometer, F64(i)))], 1000.0)
+}
+
+// The search only knows a zone by these answers, so they're what makes a covering tight.
+fn expect_a_circles_overlaps(center: Point, edit rng: random.Rng) {
+  zone = dot(center)
+  (smaller, larger) = (Circle(center, 1000.0 - 2e-6).cap(), Circle(center, 1000.0 + 2e-6).cap())
+  for _ in 0..100 {
+    cell = Cell.at(point_from(center, 2e-4 * rng.float(), tau * rng.float()), rng.between(8, 22))
+    least = smaller.mirrored(cell.face()).overlap(cell.triangle())
+    most = larger.mirrored(cell.face()).overlap(cell.triangle())
+    expect zone.overlap(cell) == least or zone.overlap(cell) == most
+  }
+}
+
+test "a dot with a tolerance overlaps cells just as a circle does" (place: Place, seed: u32) {
+  var rng = random.new(seed)
+  expect_a_circles_overlaps(place.point(), edit rng)
+}
+
+// At one place, the order of the search's ties can be worth a quarter of the budget, with or
+// without a tolerance. The first two are such places.
+test "on average, a tolerance is covered as tightly as a border that's redrawn by hand" {
+  var rng = random.new(1), tolerant = 0.0, redrawn = 0.0
+  budget = each(20, 120)
+  for center in rings.ring([(-44.99958945, -45.0), (-44.99958954, -45.0)])
+      + List.filled_by(30, _ => any_point(edit rng)) {
+    expect_a_circles_overlaps(center, edit rng)
+    corners =
+      List.filled_by(360, i => point_from(center, 1000.0 / earth_radius, F64(i).to_radians()))
+    tolerant += cover_zone(dot(center), budget).area()
+    redrawn += cover_zone(Zone([corners]), budget).area()
+  }
+
+  expect tolerant < 1.005 * redrawn
 }
 
 test "the budget isn't spent on cells that a tolerance takes in whole" {
