@@ -27,11 +27,15 @@ pub fn Strip.holds(self, triangle: Triangle) -> Bool {
   triangle.corners().all(corner => is_near_edge(corner, from, to, @reach))
 }
 
-// Unless the edge meets the triangle, they're nearest at a corner of one of them.
 pub fn Strip.touches(self, triangle: Triangle) -> Bool {
-  if (Probe { triangle, margin: 0.0 }).touches(@from, @to) { return true }
-
   (from, to, corners) = (@from.direction(), @to.direction(), triangle.corners())
+
+  // This rules most edges out. No corner is over 1.42 times `size` radians from the middle.
+  middle = corners[0].plus(corners[1]).plus(corners[2])
+  if not is_near_edge(middle, from, to, @reach + 1.5 * triangle.size.abs()) { return false }
+
+  // Unless the edge meets the triangle, they're nearest at a corner of one of them.
+  if (Probe { triangle, margin: 0.0 }).touches(@from, @to) { return true }
   for i, corner in corners {
     next = corners[(i + 1) % 3]
     if is_near_edge(corner, from, to, @reach)

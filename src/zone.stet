@@ -141,7 +141,11 @@ inline fn Zone.overlap_on(self, face: Face, triangle: Triangle) -> Overlap {
     return :outside
   }
 
-  if border.any_strip(reach, triangle, strip => strip.holds(triangle)) { :inside } else { :partly }
+  // Neither shortcut changes the answer. A strip is too narrow for a larger triangle, and has to
+  // touch a corner of one that it holds.
+  if triangle.size.abs() > 3.0 * reach { return :partly }
+  corner = Triangle { sides: triangle.corners()[0], size: 0.0 }
+  if border.any_strip(reach, corner, strip => strip.holds(triangle)) { :inside } else { :partly }
 }
 
 internal fn Zone.child_overlaps(self, parent: Cell) -> Overlaps {
