@@ -66,13 +66,13 @@ fn many_islands() -> List<List<Point>> {
 }
 
 // Returns how long it took to make the zone, to cover it, and to ask it about a million points.
-fn use_a_large_zone(rings: [List<Point>]) -> (Duration, Duration, Duration) {
+fn use_a_large_zone(rings: [List<Point>], tolerance: F64) -> (Duration, Duration, Duration) {
   points = List.filled_by(1_000_000, i => {
     Point(43.0 + 8.0 * F64(i / 1000) / 999.0, 6.0 + 8.0 * F64(i % 1000) / 999.0)
   })
 
   start = Clock.monotonic()
-  zone = Zone(rings)
+  zone = Zone(rings, tolerance)
   made = Clock.monotonic()
   covering = cover_zone(zone, 10_000)
   covered = Clock.monotonic()
@@ -89,7 +89,7 @@ fn use_a_large_zone(rings: [List<Point>]) -> (Duration, Duration, Duration) {
   }
 
   Console.print(
-    "{rings.size.with_noun("ring", "rings")}: made in {(made - start).ms()} ms, covered in {(covered - made).ms()} ms, and asked in {(asked - covered).ms()} ms"
+    "{rings.size.with_noun("ring", "rings")}, within {tolerance} m: made in {(made - start).ms()} ms, covered in {(covered - made).ms()} ms, and asked in {(asked - covered).ms()} ms"
   )
   (made - start, covered - made, asked - covered)
 }
@@ -99,9 +99,19 @@ fn use_a_long_border() {
   check(zone.contains(Point(47.0, 10.0)) and zone.contains(Point(47.0, 12.7)), "these are inside")
   check(not zone.contains(Point(47.0, 13.3)), "this is outside")
 
-  // These are the owner's limits. A busy machine gets three tries.
+  (near, far) = (Point(47.0, 13.1), Point(47.0, 13.205))
+  (wide, narrow) = (Zone([long_border()], 500.0), Zone([long_border()], 25.0))
+  check(wide.contains(near) and not wide.contains(far), "500 meters reach only the nearer point")
+  check(not narrow.contains(near) and not narrow.contains(far), "25 meters reach neither point")
+
+  time_a_long_border(0.0)
+  time_a_long_border(25.0)
+}
+
+// These are the owner's limits. A busy machine gets three tries.
+fn time_a_long_border(tolerance: F64) {
   for _ in 0..3 {
-    (making, covering, asking) = use_a_large_zone([long_border()])
+    (making, covering, asking) = use_a_large_zone([long_border()], tolerance)
     if making < 1s and covering < 1s and asking < 2s { return }
   }
 
@@ -113,5 +123,7 @@ fn main() {
   cover_with_a_million_cells(Circle(Point(-89.0, 180.0), 15_000_000.0))
   merge_a_shuffled_globe()
   use_a_long_border()
-  _ = use_a_large_zone(many_islands())
+  _ = use_a_large_zone([long_border()], 1000.0)
+  _ = use_a_large_zone(many_islands(), 0.0)
+  _ = use_a_large_zone(many_islands(), 1000.0)
 }
