@@ -28,8 +28,8 @@ const point_leeway = 5e-14
 const cell_leeway = 1e-13
 
 // The points that an odd number of rings enclose, and all those within a tolerance of a ring.
-// `reach` is the sine of the tolerance's angle.
-pub type Zone { borders: [Border; 8], reach: F64 }
+// `reach` is the sine of the tolerance's angle, and is none for a tolerance of 0.
+pub type Zone { borders: [Border; 8], reach: F64? }
 
 // A whole number is that of the first faulty ring, counted from 0.
 pub type InvalidZone = no_rings | too_few_places(Int) | corner_too_far(Int) | tolerance(F64)
@@ -51,6 +51,8 @@ pub InvalidZone is Shown {
 pub fn Zone.new(rings: [List<Point>], tolerance: F64 = 0.0) -> Zone fails InvalidZone {
   claim succeeds == (are_sound(rings) and 0.0 <= tolerance <= 1000.0)
   claim if fails InvalidZone(why) { is_the_first_fault(why, rings, tolerance) }
+  claim if succeeds { identical(result.borders, borders_of(rings)) }
+  claim if succeeds { (result.reach is none) == (tolerance == 0.0) }
 
   if rings.is_empty() { fail :no_rings }
   for at, ring in rings {
@@ -60,6 +62,11 @@ pub fn Zone.new(rings: [List<Point>], tolerance: F64 = 0.0) -> Zone fails Invali
 
   if not (0.0 <= tolerance <= max_tolerance) { fail :tolerance(tolerance) }
 
+  reach: F64? = if tolerance > 0.0 { (tolerance / earth_radius).sin() } else { none }
+  Zone { borders: borders_of(rings), reach }
+}
+
+fn borders_of(rings: [List<Point>]) -> [Border; 8] {
   directions = rings.map(ring => ring.map(corner => corner.direction()))
   var borders = [Border([]); 8]
   for face in 0..8 {
@@ -67,7 +74,7 @@ pub fn Zone.new(rings: [List<Point>], tolerance: F64 = 0.0) -> Zone fails Invali
     borders[face] = Border(flat.filter(ring => not ring.is_empty()))
   }
 
-  Zone { borders, reach: (tolerance / earth_radius).sin() }
+  borders
 }
 
 spec fn are_sound(rings: [List<Point>]) -> Bool {
@@ -124,7 +131,14 @@ pub fn Zone.contains(self, point: Point) -> Bool {
   triangle = Triangle { sides: spot.direction(), size: 0.0 }
   if border.overlap(Probe { triangle, margin: point_margin }) != :outside { return true }
 
-  @reach > 0.0 and border.any_strip(@reach + point_leeway, triangle, strip => strip.contains(spot))
+  reach = @reach else return false
+  border.any_strip(reach + point_leeway, triangle, strip => strip.contains(spot))
+}
+
+pub proof fn a_tolerance_only_adds(rings: [List<Point>], tolerance: F64, point: Point) {
+  claim if Zone(rings) returns exact and Zone(rings, tolerance) returns tolerant {
+    if exact.contains(point) { tolerant.contains(point) }
+  }
 }
 
 // A cell that an edge touches counts as partly inside, even if the zone is on both sides of that
@@ -134,9 +148,9 @@ internal fn Zone.overlap(self, cell: Cell) -> Overlap { @overlap_on(cell.face(),
 inline fn Zone.overlap_on(self, face: Face, triangle: Triangle) -> Overlap {
   border = @borders[face]
   drawn = border.overlap(Probe { triangle, margin: cell_margin })
-  if drawn == :inside or @reach == 0.0 { return drawn }
+  if drawn == :inside { return :inside }
 
-  reach = @reach + cell_leeway
+  reach = (@reach else return drawn) + cell_leeway
   if drawn == :outside and not border.any_strip(reach, triangle, strip => strip.touches(triangle)) {
     return :outside
   }
