@@ -55,4 +55,5 @@ None.
   With less, it's about as tight as the budget allows.
 - A zone of 100,000 corners is made in under a second, covered with a budget of 10,000 in under a
   second, and asked about a million points in under two. That's for a real border: README.md has the
-  shapes that are slower.
+  shapes that are slower. The limits for making and asking hold with a tolerance too. Covering can
+  then take a second or two.

@@ -35,7 +35,7 @@ demo/main.stet searches a sorted list of landmarks that way.
 | Go sideways | `neighbors()`, or `neighbor(side)` with `:x`, `:y` or `:z` |
 | Test ancestry | `contains(other)`, `intersects(other)`, `range_first()`, `range_last()` |
 | Get a covering | `cover(Circle(center, meters), budget, finest_level = 30)`, `Covering(cells)` |
-| Get one for a zone | `cover_zone(Zone(rings), budget, finest_level = 30)` |
+| Get one for a zone | `cover_zone(Zone(rings, tolerance = 0.0), budget, finest_level = 30)` |
 | Use it | `cells`, `contains(cell)`, `intersects(cell)`, `contains_point(point)`, `area()` |
 | Index one that you keep | `IndexedCovering(covering)`, with `contains(cell)`, `contains_point(point)` and `covering` |
 | Measure | `point.distance_to(other)`, `circle.contains(point)`, `zone.contains(point)` |
@@ -86,8 +86,31 @@ fn main() {
   around a pole, and end by repeating its first corner.
 - `Zone` fails with an `InvalidZone`. That's `:no_rings`, `:too_few_places(ring)` for fewer than
   three different places, or `:corner_too_far(ring)` for a corner over 9,000 km from its ring's
-  first. `ring` is the first faulty one, counted from 0.
+  first. `ring` is the first faulty one, counted from 0. If the rings are sound, it's
+  `:tolerance(meters)` for a tolerance that isn't a number from 0 to 1,000.
 - A point that's outside by less than a micrometer may get either answer, but always the same one.
+
+### A tolerance for GPS error
+
+A phone's position is often off by 10 or 20 meters. Give a zone a tolerance of up to 1,000 meters,
+and it also has every point that's no farther than that from one of its edges.
+
+```stet
+import geo/globecells { Point, Zone }
+
+fn main() {
+  corners = [Point(48.0, 2.0), Point(48.0, 3.0), Point(49.0, 3.0), Point(49.0, 2.0)]
+  parking = Zone([corners], tolerance: 25.0)
+
+  Console.print("{parking.contains(Point(48.5, 1.9997))}")  // 22 m outside: true
+  Console.print("{parking.contains(Point(48.5, 1.9996))}")  // 29 m outside: false
+}
+```
+
+- It goes around a corner in an arc, and reaches into a hole, so a narrow hole may close up.
+- It only ever adds, so a point that's within the tolerance of two rings is in the zone.
+- **`cover_zone` covers the tolerance too.** If you've stored a zone's cells, cover it again when
+  you change its tolerance. One that reaches across a seam can raise `needed`.
 
 ## The numbers
 
@@ -129,12 +152,16 @@ test/large.stet times two zones of 100,000 corners:
 
 | Zone | `Zone` | `cover_zone`, with a budget of 10,000 | A million calls of `contains` |
 |-|-|-|-|
-| One wavy border | 0.06 s | 0.17 s | 0.23 s |
-| 25,000 islands | 0.13 s | 0.14 s | 0.9 s |
+| One wavy border | 0.03 s | 0.14 s | 0.19 s |
+| With a tolerance of 25 m | 0.03 s | 0.23 s | 0.25 s |
+| With 1,000 m | 0.03 s | 1 s | 0.28 s |
+| 25,000 islands | 0.07 s | 0.11 s | 0.7 s |
+| With 1,000 m | 0.07 s | 0.7 s | 1.9 s |
 
 A call takes longer the more stretches of border surround its point. With as many corners,
 `contains` takes 8 µs in a star of 25,000 spikes, 0.5 ms in rings that are nested 25,000 deep, and
-2 ms in a random scribble. Covering those slows down in step.
+2 ms in a random scribble. Covering those slows down in step. A tolerance makes covering up to ten
+times as slow, and most so where many edges are within it of one place.
 
 ## What's proved
 
@@ -160,10 +187,11 @@ These hold for every call that returns. None of them says that any floating poin
 - `Covering(cells)`, `intersects` and both kinds of `contains` always end, and never panic.
 
 **Zones**
-- A zone is refused exactly when it has no rings or a faulty one, and the failure names the first
-  faulty ring and its fault. Which points are the same place, and how far apart two are, is only
-  tested.
-- `contains` always ends, and never panics. **Its answers are only tested.**
+- A zone is refused exactly when it has no rings, a faulty one, or a tolerance that isn't from 0 to
+  1,000. The failure names the first faulty ring and its fault, and only blames the tolerance if the
+  rings are sound. Which points are the same place, and how far apart two are, is only tested.
+- A zone with a tolerance contains every point that it would without one.
+- `contains` always ends, and never panics. **Which points it's true for is otherwise only tested.**
 
 **`cover` and `cover_zone`**
 - It never goes over its budget, doesn't refuse a budget of 8 or more, and gives no cell that's
@@ -190,15 +218,18 @@ are on or near seams and poles, and circles from a single point to the whole glo
   src/plain.tests, and those of `Cell.at` and `cover` with checksums from the first version.
 - For `Cell.at` and `cover`, tests also find the very spot where the full calculation's answer
   changes, and see that the estimate gives up well before it.
-- **A zone contains every point that's inside it or on an edge, and none that's over a micrometer
-  outside.** The model, in src/rings.tests, counts how often each ring winds around the point. The
-  rings cross themselves and each other, and are from a micrometer to most of a hemisphere across.
-  Their order and direction don't change an answer, even at the spot where it turns.
-- **A zone's covering has every point that the zone contains,** even one that it only just does. The
-  test measures the distance to every cell that was left out. With budget to spare, the covering has
-  just the cells that the zone touches, to within a micrometer, and so does the count in `needed`.
-- A zone's covering is about as tight as its budget allows, even if the zone has many shared edges
-  or tiny holes.
+- **A zone contains every point that's inside it or within its tolerance of an edge, and none that's
+  over a micrometer beyond that.** The model, in src/rings.tests, counts how often each ring winds
+  around the point, and measures the distance to every edge. The rings cross themselves and each
+  other, and are from a micrometer to most of a hemisphere across. Tolerances are 0, and from a
+  nanometer to 1,000 meters. The rings' order and direction don't change an answer, even at the spot
+  where it turns.
+- **A zone's covering has every point that the zone contains,** even one that it or its tolerance
+  only just does. The test measures the distance to every cell that was left out. With budget to
+  spare, the covering has just the cells that the zone touches, to within a micrometer, and so does
+  the count in `needed`.
+- A zone's covering is about as tight as its budget allows, even if the zone has many shared edges,
+  tiny holes or a tolerance.
 - An index has at most 16 blocks, and one more for every 32 cells. Building it ends, even for cells
   that were chosen to slow it down. It tries multipliers until one fits.
 - No other call panics. Arithmetic that isn't proved safe is checked at run time, and so is the

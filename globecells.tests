@@ -75,3 +75,9 @@ test "a zone's refusal says when the tolerance is at fault" {
   expect "{InvalidZone.tolerance(-1.0)}"
     == "a tolerance has to be from 0 to 1,000 meters, and -1 isn't"
 }
+
+test "the README's zone with a tolerance" {
+  corners = [Point(48.0, 2.0), Point(48.0, 3.0), Point(49.0, 3.0), Point(49.0, 2.0)]
+  parking = Zone([corners], tolerance: 25.0)
+  expect parking.contains(Point(48.5, 1.9997)) and not parking.contains(Point(48.5, 1.9996))
+}
