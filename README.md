@@ -165,7 +165,8 @@ times as slow, and most so where many edges are within it of one place.
 
 ## What's proved
 
-These hold for every call that returns. None of them says that any floating point is accurate.
+These hold for every call that returns. None of them says that any floating point is accurate, or
+that a call is quick. A *leaf* is a cell of level 30, the smallest kind.
 
 **Cells**
 - A cell's range holds the cell and its descendants, and no other cell. `contains` says just that.
@@ -182,8 +183,8 @@ These hold for every call that returns. None of them says that any floating poin
   holds some, and `contains_point` when it holds the point's leaf.
 - An `IndexedCovering` keeps the covering that it was given, and its `contains` and
   `contains_point` give that covering's answers.
-- Building an index never panics. For n blocks, which are the coarse cells that it has entries for,
-  its table has at most 2n + 1 slots, whoever chose the cells.
+- Building an index never panics. Its hash table has at most 2n + 1 slots for n entries, whoever
+  chose the cells. That it has few entries, and that building it ends, is only tested.
 - `Covering(cells)`, `intersects` and both kinds of `contains` always end, and never panic.
 
 **Zones**
@@ -194,14 +195,15 @@ These hold for every call that returns. None of them says that any floating poin
 - `contains` always ends, and never panics. **Which points it's true for is otherwise only tested.**
 
 **`cover` and `cover_zone`**
-- It never goes over its budget, doesn't refuse a budget of 8 or more, and gives no cell that's
-  finer than `finest_level`.
-- A refusal's `needed` is the smallest budget that works, and every larger one works too.
-- It only leaves out cells that the geometry judged to be outside the circle or zone, however
-  tight the budget. **That those really are outside is only tested.**
+- A covering never has more cells than its budget, or a cell that's finer than `finest_level`.
+- A budget of 8 or more is never refused. A refusal's `needed` is the smallest budget that the call
+  accepts, and it accepts every larger one. That this is the number of faces touched is only tested.
+- However tight the budget, a cell is only left out if a floating point calculation put it outside
+  the circle or zone. **That it really is outside is only tested.**
 - For one circle or zone and one `finest_level`, a smaller budget's covering contains a larger
-  one's.
-- It always ends. It can only panic where `Cell.at` could, in finding a circle's center's leaf.
+  one's. That a covering is tight, or makes good use of its budget, is only tested.
+- Both calls always end. They can only panic where `Cell.at` could, in finding the cell for a
+  circle's center.
 
 ## What's only tested
 
@@ -230,7 +232,7 @@ are on or near seams and poles, and circles from a single point to the whole glo
   the count in `needed`.
 - A zone's covering is about as tight as its budget allows, even if the zone has many shared edges,
   tiny holes or a tolerance.
-- An index has at most 16 blocks, and one more for every 32 cells. Building it ends, even for cells
+- An index has at most 16 entries, and one more for every 32 cells. Building it ends, even for cells
   that were chosen to slow it down. It tries multipliers until one fits.
 - No other call panics. Arithmetic that isn't proved safe is checked at run time, and so is the
   range of the floats that `Cell.at` turns into a leaf.
