@@ -1,0 +1,74 @@
+// Checks zones of thousands of rings against the owner's time limits.
+
+import globecells { Point, Zone, cover_zone }
+import math { tau }
+
+data Broken { rule: Text }
+
+fn check(holds: Bool, rule: Str) {
+  if not holds { fail Broken { rule } }
+}
+
+// Does some work, and returns its answer and how long it took. A busy machine gets three tries to
+// keep to the limit.
+fn timed<T: Owned, E>(name: Str, limit: Duration, work: fn() -> T fails E) -> (T, Duration) {
+  for _ in 0..3 {
+    start = Clock.monotonic()
+    answer = work()
+    took = Clock.monotonic() - start
+    Console.print("{name}: {took.ms()} ms")
+    if took < limit { return (answer, took) }
+  }
+
+  fail Broken { rule: "{name} takes under {limit.ms()} ms" }
+}
+
+fn rim(k: F64, count: Int) -> Point {
+  t = tau * k.floor_mod(F64(count)) / F64(count)
+  Point(47.0 + 0.05 * t.sin(), 10.0 + 0.05 * t.cos())
+}
+
+// Sector `stride * i` is in place i. Each is `width` of the way to the next.
+fn sectors(count: Int, stride: Int, width: F64) -> List<List<Point>> {
+  List.filled_by(count, i => {
+    k = F64(stride * i % count)
+    [Point(47.0, 10.0), rim(k, count), rim(k + width, count)]
+  })
+}
+
+fn answer_the_grid(zone: Zone) -> List<Bool> {
+  List.filled_by(1_000_000, i => {
+    zone.contains(Point(46.95 + F64(i / 1000) / 10_000.0, 9.95 + F64(i % 1000) / 10_000.0))
+  })
+}
+
+fn use_sectors_out_of_order() {
+  zone = Zone(sectors(3600, 1373, 0.5))
+  check(zone.contains(Point(47.0, 10.0)), "the mast is inside")
+  check(zone.contains(Point(47.04, 9.99998)), "this is in a sector")
+  check(not zone.contains(Point(47.04, 9.99995)), "this is between two")
+  _ = timed("covering sectors out of order", 2s, () => cover_zone(zone, 10_000))
+  _ = timed("asking sectors out of order", 2s, () => answer_the_grid(zone))
+}
+
+fn compare_orders(count: Int, stride: Int, tolerance: F64) {
+  (ordered, mixed) = (sectors(count, 1, 0.5), sectors(count, stride, 0.5))
+  name = "{count} sectors within {tolerance} m"
+  (zone, making) = timed("making {name}", 1s, () => Zone(ordered, tolerance))
+  (cells, covering) = timed("covering {name}", 1m, () => cover_zone(zone, 10_000))
+  (answers, asking) = timed("asking {name}", 1m, () => answer_the_grid(zone))
+
+  // Making a small zone is too quick to time that closely.
+  (same, _) = timed("making them out of order", making * 3 + 50ms, () => Zone(mixed, tolerance))
+  (same_cells, _) =
+    timed("covering them out of order", covering * 3, () => cover_zone(same, 10_000))
+  (same_answers, _) = timed("asking them out of order", asking * 3, () => answer_the_grid(same))
+  check(same_cells == cells and same_answers == answers, "the rings' order changes no answer")
+}
+
+fn main() {
+  use_sectors_out_of_order()
+  compare_orders(3600, 1373, 0.0)
+  compare_orders(3600, 1373, 25.0)
+  compare_orders(25_000, 9551, 0.0)
+}
