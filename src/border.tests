@@ -1,3 +1,4 @@
+import math { tau }
 import random
 import ./helpers { turning_point }
 import ./vector { Vector }
@@ -59,4 +60,61 @@ test "the search for a strip finds one at the very reach where trying every edge
       expect not edges.any(((from, to)) => Strip { from, to, reach: short }.touches(triangle))
     }
   }
+}
+
+// Thin rings that don't overlap: around a hub, off a hub's rim, or side by side.
+type Layout = fan | pinwheel | comb
+
+// They're in order, and start at their sharp ends. Their lengths are often ragged.
+fn Layout.rings(self, count: Int, edit rng: random.Rng) -> List<List<Spot>> {
+  (start, sweep, raggedness) = (tau * rng.float(), tau / F64(1 << rng.below(4)), F64(rng.below(2)))
+  (hub, step) = (Spot { x: 0.3, y: 0.3 }, sweep / F64(count))
+  List.filled_by(count, i => {
+    angle = start + step * F64(i)
+    (root, heading) = match self {
+      :fan => (hub, angle)
+      :pinwheel => (moved(hub, 0.002, angle), angle + 1.0)
+      :comb => (moved(hub, 0.01 * step * F64(i), start), start + 1.5)
+    }
+
+    length = 0.01 * (1.0 - 0.9 * raggedness * rng.float())
+    [root, moved(root, length, heading), moved(root, length, heading + step / 2.0), root]
+  })
+}
+
+fn moved(spot: Spot, length: F64, heading: F64) -> Spot {
+  Spot { x: spot.x + length * heading.cos(), y: spot.y + length * heading.sin() }
+}
+
+// The same rings in another order. They may also start at other corners, and run the other way.
+fn rewritten(rings: [List<Spot>], edit rng: random.Rng) -> List<List<Spot>> {
+  keeps_starts = rng.below(2) == 0
+  var all = rings.map(ring => {
+    first = if keeps_starts { 0 } else { rng.below(ring.size) }
+    turned = ring[first..] + ring[1..=first]
+    if rng.below(2) == 0 { turned } else { turned.reversed() }
+  })
+
+  rng.shuffle(edit all)
+  all
+}
+
+// A call's time goes on the boxes that it opens. Unlike that time, this is the same on every run.
+fn Border.boxes_at(self, spot: Spot) -> Int {
+  probe = Probe { triangle: Triangle { sides: spot.direction(), size: 0.0 }, margin: 3e-14 }
+  @stretches.count(stretch => probe.may_touch(stretch.bounds))
+}
+
+// The tree has 11 levels. A point is usually in one or two boxes of each, and this allows four.
+fn expect_few_boxes(layout: Layout, seed: u32) {
+  var rng = random.new(seed)
+  rings = layout.rings(1024, edit rng)
+  spots = List.filled_by(40, _ => rings[rng.below(rings.size)][1])
+  for border in [Border(rings), Border(rewritten(rings, edit rng))] {
+    expect spots.sum(spot => border.boxes_at(spot)) <= 4 * 11 * spots.size
+  }
+}
+
+test "a point is in few boxes, however the rings are written" (layout: Layout, seed: u32) {
+  expect_few_boxes(layout, seed)
 }
