@@ -16,6 +16,8 @@ None.
    that's over a micrometer beyond the tolerance, whichever way its rings run and in whatever order
    they come.
 9. If a zone says that it contains a point, every covering of that zone contains the point.
+10. The order of a zone's rings changes no answer, and hardly changes its speed. Nor does the corner
+    that each starts at.
 
 ## Other rules
 - People store cell numbers, so the layout, and the cell that a point gets, must not change.

@@ -6,9 +6,10 @@
 // times. So the line can stand in for the stretch, and only the boxes at the probe have to be
 // opened.
 
+import random
 import ./circle { Overlap }
 import ./grid { Triangle }
-import ./plane { Bounds, Probe, Spot }
+import ./plane { Bounds, Order, Probe, Spot }
 import ./strip { Strip }
 
 // Each stretch is followed by those that it's divided into.
@@ -23,9 +24,22 @@ const most_edges = 8
 
 // Each ring has at least one edge, and ends by repeating its first corner.
 pub fn Border.new(take rings: List<List<Spot>>) -> Border {
+  // This keeps the way that the rings were written from shaping the tree.
+  for edit ring in rings { start_at_least_corner(edit ring) }
+  rings.sort()
+
   var border = Border {}
   if not rings.is_empty() { border.add_rings(edit rings) }
   border
+}
+
+// The ring then runs toward the lesser of that corner's neighbors.
+fn start_at_least_corner(edit ring: List<Spot>) {
+  last = ring.size - 1
+  first = ring.find_min_by(corner => corner) else panic("a ring has corners")
+  ring[..last].rotate_left(first)
+  ring[last] = ring[0]
+  if ring[last - 1] < ring[1] { ring.reverse() }
 }
 
 fn Border.add_rings(edit self, edit rings: [List<Spot>]) {
@@ -37,10 +51,28 @@ fn Border.add_rings(edit self, edit rings: [List<Spot>]) {
 
   (at, half, bounds) = (@stretches.size, rings.size / 2, Bounds(rings.join([])))
   @stretches.push(Stretch { bounds, from: rings[0][0], to: rings[0][0] })
-  rings.sort_by(ring => bounds.how_far_along(ring[0]))
+  order = best_order(rings, bounds)
+  rings.sort_by(ring => bounds.place_of(ring, order))
   @add_rings(edit rings[..half])
   @add_rings(edit rings[half..])
   @stretches[at].parts = @stretches.size - at - 1
+}
+
+const most_sampled = 16
+
+// The order that leaves the two halves of the rings in the smallest boxes, judged by a sample.
+fn best_order(rings: [List<Spot>], bounds: Bounds) -> Order {
+  if rings.size <= 2 { return :along }
+
+  // An even spacing could fall in step with the rings, and pick just one side of a fan.
+  var rng = random.new(u64(rings.size))
+  count = min(rings.size, most_sampled)
+  var sample =
+    List.filled_by(count, i => rings[(i * rings.size + rng.below(rings.size)) / count][..])
+  Order.all.min_by(order => {
+    sample.sort_by(ring => bounds.place_of(ring, order))
+    Bounds(sample[..count / 2].join([])).area() + Bounds(sample[count / 2..].join([])).area()
+  }) else panic("there are orders")
 }
 
 // allow(deep-input): Each call has half as many edges.

@@ -118,3 +118,7 @@ fn expect_few_boxes(layout: Layout, seed: u32) {
 test "a point is in few boxes, however the rings are written" (layout: Layout, seed: u32) {
   expect_few_boxes(layout, seed)
 }
+
+test "that holds for a fan whose two sides take turns when its rings are sorted" {
+  expect_few_boxes(:fan, 3_103_924_962)
+}

@@ -8,6 +8,8 @@ import ./vector { Vector }
 // A place on the plane of face 0, whose z is 1 - x - y. It also serves as a direction there.
 pub data Spot { x: F64, y: F64 }
 
+pub Spot is Ordered
+
 // `direction` is mirrored onto face 0. Adding 2 rounds to a grid of under 5 nanometers, so that no
 // edge is short enough for its products to underflow.
 pub fn Spot.toward(direction: Vector) -> Spot {
@@ -113,6 +115,12 @@ const clearance = 1e-12
 pub fn Bounds.new(spots: [Spot]) -> Bounds {
   require spots.size > 0
 
+  axis = axis_of(spots)
+  Bounds { axis, along: span_of(spots, axis), across: span_of(spots, axis.turned()) }
+}
+
+// The way from the first spot to the one that's farthest from it, as a unit vector.
+fn axis_of(spots: [Spot]) -> Spot {
   var longest = Spot { x: clearance, y: 0.0 }
   for spot in spots {
     step = Spot { x: spot.x - spots[0].x, y: spot.y - spots[0].y }
@@ -120,9 +128,10 @@ pub fn Bounds.new(spots: [Spot]) -> Bounds {
   }
 
   length = longest.dot(longest).sqrt()
-  axis = Spot { x: longest.x / length, y: longest.y / length }
-  Bounds { axis, along: span_of(spots, axis), across: span_of(spots, axis.turned()) }
+  Spot { x: longest.x / length, y: longest.y / length }
 }
+
+pub fn Bounds.area(self) -> F64 { (@along.high - @along.low) * (@across.high - @across.low) }
 
 // The ends of the line down the middle of the box, and how many radians from that line the box
 // reaches at most. A step on the plane is at most three times as long on the globe.
@@ -135,7 +144,22 @@ fn Bounds.spot_at(self, along: F64, across: F64) -> Spot {
   Spot { x: along * @axis.x - across * @axis.y, y: along * @axis.y + across * @axis.x }
 }
 
-pub fn Bounds.how_far_along(self, spot: Spot) -> F64 { spot.dot(@axis) }
+// The ways to put a box's rings in order. Small rings are told apart by how far along it they
+// begin. Long ones that lie side by side, or fan out, are told apart by where they point across its
+// middle.
+pub type Order = along | across
+
+// A ring that's square to the box never crosses its middle, and gets an infinity or NaN.
+pub fn Bounds.place_of(self, ring: [Spot], order: Order) -> F64 {
+  match order {
+    :along => span_of(ring, @axis).low
+    :across => {
+      (heading, across) = (axis_of(ring), @axis.turned())
+      to_middle = (@along.low + @along.high) / 2.0 - ring[0].dot(@axis)
+      ring[0].dot(across) + to_middle * heading.dot(across) / heading.dot(@axis)
+    }
+  }
+}
 
 fn Spot.turned(self) -> Spot { Spot { x: -@y, y: @x } }
 
