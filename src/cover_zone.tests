@@ -232,3 +232,49 @@ test "a covering has what a tolerance adds, even on a face that no ring reaches"
     expect zone.contains(point) and covering.contains_point(point)
   }
 }
+
+test "a missing parcel is covered like a hole in the outline" {
+  post = List.filled_by(31, i => {
+    List.filled_by(31, j => Point(47.0 + F64(i) / 30.0, 10.0 + F64(j) / 30.0))
+  })
+
+  var all: List<List<Point>> = List.filled_by(900, at => {
+    (i, j) = (at / 30, at % 30)
+    [post[i][j], post[i][j + 1], post[i + 1][j + 1], post[i + 1][j]]
+  })
+
+  missing = all.remove(15 * 30 + 15)
+  outline = List.filled_by(30, k => post[0][k])
+    + List.filled_by(30, k => post[k][30])
+    + List.filled_by(30, k => post[30][30 - k])
+    + List.filled_by(30, k => post[30 - k][0])
+
+  zone = Zone(all)
+  expect zone.contains(Point(47.51, 10.49)) and zone.contains(Point(47.51, 10.5))
+  expect not zone.contains(Point(47.51, 10.51))
+  expect cover_zone(zone, 30_000, 18) == cover_zone(Zone([outline, missing]), 30_000, 18)
+}
+
+fn Zone.expect_covered(self, points: [(F64, F64)]) {
+  coverings = [1, 8, 100, 10_000].map(budget => cover_zone(self, budget))
+  for point in ring(points) {
+    expect @contains(point) and coverings.all(covering => covering.contains_point(point))
+  }
+}
+
+test "an edge that two holes share is in the zone and its coverings" {
+  all = [box(48.0, 2.0, 49.0, 3.0), box(48.2, 2.2, 48.8, 2.5), box(48.2, 2.5, 48.8, 2.8)]
+  (exact, tolerant) = (Zone(all), Zone(all, 25.0))
+  exact.expect_covered([(48.5, 2.5)])
+  expect not exact.contains(Point(48.5, 2.4999)) and not exact.contains(Point(48.5, 2.5001))
+  tolerant.expect_covered([(48.5, 2.5), (48.5, 2.5003)])
+  expect not tolerant.contains(Point(48.5, 2.5004))
+}
+
+test "a ring that's given twice is covered along its edges, and a third time fills it again" {
+  square = box(48.0, 2.0, 49.0, 3.0)
+  twice = Zone([square, square])
+  twice.expect_covered([(48.5, 2.0)])
+  expect not twice.contains(Point(48.5, 2.0001)) and not twice.contains(Point(48.5, 2.5))
+  Zone([square, square, square]).expect_covered([(48.5, 2.0), (48.5, 2.0001), (48.5, 2.5)])
+}

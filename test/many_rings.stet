@@ -2,6 +2,7 @@
 
 import globecells { Point, Zone, cover_zone }
 import math { tau }
+import random
 
 data Broken { rule: Text }
 
@@ -66,7 +67,64 @@ fn compare_orders(count: Int, stride: Int, tolerance: F64) {
   check(same_cells == cells and same_answers == answers, "the rings' order changes no answer")
 }
 
+fn use_sectors_that_share_edges() {
+  zone = Zone(sectors(3600, 1373, 1.0))
+  disk = Zone([List.filled_by(3600, k => rim(F64(k), 3600))])
+  (cells, _) = timed("covering a whole pie", 2s, () => cover_zone(zone, 10_000, 20))
+  (answers, _) = timed("asking a whole pie", 2s, () => answer_the_grid(zone))
+  check(
+    cells.cells.size == 5189 and cells == cover_zone(disk, 10_000, 20),
+    "it has its rim's cells",
+  )
+  check(answers == answer_the_grid(disk), "it has its rim's points")
+}
+
+fn post(i: Int, j: Int) -> Point { Point(47.0 + F64(i) / 150.0, 10.0 + F64(j) / 150.0) }
+
+fn parcels() -> List<List<Point>> {
+  List.filled_by(150 * 150, at => {
+    (i, j) = (at / 150, at % 150)
+    [post(i, j), post(i, j + 1), post(i + 1, j + 1), post(i + 1, j)]
+  })
+}
+
+fn outline() -> List<Point> {
+  List.filled_by(150, k => post(0, k))
+    + List.filled_by(150, k => post(k, 150))
+    + List.filled_by(150, k => post(150, 150 - k))
+    + List.filled_by(150, k => post(150 - k, 0))
+}
+
+fn cover_parcels() {
+  (all, whole) = (parcels(), Zone([outline()]))
+  (zone, _) = timed("making the parcels", 1s, () => Zone(all))
+  for (budget, level, limit, count) in [
+    (100_000, 20, 2s, 66_537),
+    (Int.max_value(), 22, 5s, 266_117),
+  ] {
+    (exact, _) =
+      timed("covering them to level {level}", limit, () => cover_zone(zone, budget, level))
+    check(exact.cells.size == count, "the parcels' covering is exact")
+    check(exact == cover_zone(whole, budget, level), "the parcels get their outline's cells")
+  }
+
+  check(cover_zone(zone, 10_000).area() < 8365e6, "10,000 cells are tight")
+  check(cover_zone(zone, 100_000).area() < 8354.5e6, "100,000 cells are tight")
+}
+
+fn cover_shuffled_parcels_with_a_tolerance() {
+  var all = parcels(), rng = random.new(1)
+  for i in 0..all.size by 2 { all[i].reverse() }
+  rng.shuffle(edit all)
+  zone = Zone(all, 25.0)
+  (exact, _) = timed("covering them within 25 m", 5s, () => cover_zone(zone, 100_000, 20))
+  check(exact == cover_zone(Zone([outline()], 25.0), 100_000, 20), "they get their outline's cells")
+}
+
 fn main() {
+  cover_parcels()
+  cover_shuffled_parcels_with_a_tolerance()
+  use_sectors_that_share_edges()
   use_sectors_out_of_order()
   compare_orders(3600, 1373, 0.0)
   compare_orders(3600, 1373, 25.0)
