@@ -38,9 +38,9 @@ pub fn wavy_ring(corners: Int, waves: Int) -> List<Point> {
   })
 }
 
-// Rings, in a form that tests can generate. They cross themselves and each other, and are from
-// under a micrometer to most of a hemisphere across. Their corners are often on seams, or a hair
-// from one.
+// Rings, in a form that tests can generate. They cross themselves and each other, often share
+// edges, and are from under a micrometer to most of a hemisphere across. Their corners are often on
+// seams, or a hair from one.
 pub data Sketch { center: Place, extras: [Place; 6], seed: u32 }
 
 pub fn Sketch.rings(self) -> List<List<Point>> {
@@ -49,7 +49,7 @@ pub fn Sketch.rings(self) -> List<List<Point>> {
   reach = 1.41 * (1e-13).pow(rng.float().powi(3) * F64(rng.below(2)))
   near =
     @extras.map(place => place.point()).filter(point => point.distance_to(center) < 8_990_000.0)
-  List.filled_by(1 + rng.below(3), _ => {
+  all: List<List<Point>> = List.filled_by(1 + rng.below(3), _ => {
     var corners: List<Point> = [center]
     for _ in 0..4 + rng.below(11) {
       corners.push(point_from(center, reach * (0.3 + 0.7 * rng.float()), tau * rng.float()))
@@ -62,6 +62,18 @@ pub fn Sketch.rings(self) -> List<List<Point>> {
     } else {
       corners
     }
+  })
+
+  with_shared_edges(edit rng, all)
+}
+
+// Half of the time, this adds rings that follow the others for a few edges. Such an edge can have
+// the zone on either side, both or neither, and other edges may cross it.
+pub fn with_shared_edges(edit rng: random.Rng, rings: [List<Point>]) -> List<List<Point>> {
+  rings + List.filled_by(rng.below(2) * rng.between(1, 3), _ => {
+    ring = rings[rng.below(rings.size)]
+    run = ring[rng.below(max(ring.size - 3, 1))..].first_items(rng.between(4, 6))
+    [ring[0]] + if rng.below(2) == 0 { copy run } else { run.reversed() }
   })
 }
 

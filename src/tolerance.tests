@@ -28,7 +28,7 @@ fn Plan.rings(self) -> List<List<Point>> {
 
   var rng = random.new(@sketch.seed)
   step = max(@angle(), 10.0 * micrometer)
-  List.filled_by(1 + rng.below(3), _ => {
+  all = List.filled_by(1 + rng.below(3), _ => {
     var corner = point_from(@sketch.center.point(), 3.0 * step * rng.float(), tau * rng.float())
     stride = step * 8.0 * (0.05).pow(rng.float())
     List.filled_by(3 + rng.below(20), _ => {
@@ -36,6 +36,8 @@ fn Plan.rings(self) -> List<List<Point>> {
       corner
     })
   })
+
+  rings.with_shared_edges(edit rng, all)
 }
 
 // Walks away from a point on an edge, to the last point that the zone contains and the first that
