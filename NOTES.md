@@ -15,9 +15,11 @@ None.
 8. A zone contains every point that's inside it or within its tolerance of an edge, and no other
    that's over a micrometer beyond the tolerance, whichever way its rings run and in whatever order
    they come.
-9. If a zone says that it contains a point, every covering of that zone contains the point.
+9. If a zone says that it contains a point, every covering of that zone contains the point. That
+   goes for a point on a shared edge too.
 10. The order of a zone's rings changes no answer, and hardly changes its speed. Nor does the corner
     that each starts at.
+11. Cutting a zone into rings that share edges doesn't make its covering noticeably looser.
 
 ## Other rules
 - People store cell numbers, so the layout, and the cell that a point gets, must not change.
@@ -43,6 +45,9 @@ None.
   tolerance from any edge, a hole's too. That's over the globe, to the edge's nearest point.
 - A tolerance only ever adds, even where two rings' tolerances overlap. It may close a hole.
 - A corner at the same place as the one before it is ignored.
+- Two rings share an edge when each has one between the same two places, in either direction. If the
+  zone is on both sides, it costs a covering none of its budget and little time.
+- An edge that just one ring runs along twice isn't shared, so such a zone keeps its coverings.
 - A zone is refused if it has no rings, if a ring has fewer than three different places, or if a
   corner is over 9,000 km from its ring's first. The failure names the first faulty ring, counted
   from 0. If that ring has both faults, it has too few places.

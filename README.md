@@ -58,7 +58,8 @@ demo/main.stet searches a sorted list of landmarks that way.
 ## Zones
 
 A zone is drawn by the corners of one or more rings. A point is in it if an odd number of rings
-enclose it, so a ring within a ring is a hole. Every edge is in the zone, a hole's too.
+enclose it, so a ring within a ring is a hole. Every edge is in the zone, a hole's too, and even
+one that two holes share.
 
 ```stet
 import geo/globecells { Point, Zone, cover_zone }
@@ -81,7 +82,12 @@ fn main() {
   bows toward the pole. The edge from (60, -10) to (60, 10) passes (60.38, 0), 42 km to the north.
   To follow a line of latitude, put more corners along it.
 - **Where two rings overlap, the overlap is outside.** For the union of two areas, make a zone of
-  each. Rings that lie apart, or only share edges, can go in one.
+  each. Rings that lie apart, or only share edges, can go in one, in any order.
+- **Give neighboring rings the same corners.** Rings share an edge when each has an edge between the
+  same two corners, in either direction. With the zone on both sides, that edge costs a covering
+  none of its budget and little time, so parcels get their outline's cells, or very nearly with a
+  tolerance. Where rings run along one line with different corners, or a lone ring doubles back on
+  itself, a large budget's covering can be looser, and can take minutes.
 - A ring encloses its smaller side, whichever way it runs. It may cross itself or longitude 180, go
   around a pole, and end by repeating its first corner.
 - `Zone` fails with an `InvalidZone`. That's `:no_rings`, `:too_few_places(ring)` for fewer than
@@ -223,15 +229,19 @@ are on or near seams and poles, and circles from a single point to the whole glo
 - **A zone contains every point that's inside it or within its tolerance of an edge, and none that's
   over a micrometer beyond that.** The model, in src/rings.tests, counts how often each ring winds
   around the point, and measures the distance to every edge. The rings cross themselves and each
-  other, and are from a micrometer to most of a hemisphere across. Tolerances are 0, and from a
-  nanometer to 1,000 meters. The rings' order and direction don't change an answer, even at the spot
-  where it turns.
+  other, share edges, and are from a micrometer to most of a hemisphere across. Tolerances are 0,
+  and from a nanometer to 1,000 meters. The rings' order and direction don't change an answer, even
+  at the spot where it turns.
 - **A zone's covering has every point that the zone contains,** even one that it or its tolerance
   only just does. The test measures the distance to every cell that was left out. With budget to
   spare, the covering has just the cells that the zone touches, to within a micrometer, and so does
   the count in `needed`.
-- A zone's covering is about as tight as its budget allows, even if the zone has many shared edges,
-  tiny holes or a tolerance.
+- A zone's covering is about as tight as its budget allows, even if the zone has tiny holes or a
+  tolerance.
+- A zone that's cut into rings which share edges gets its outline's covering, whatever the budget.
+  With a tolerance, the cuts never add a cell that has to be split.
+- Rings are about as quick in any order, and from any corner. Tests count the work for fans and
+  combs of thin rings, and time a fan.
 - An index has at most 16 entries, and one more for every 32 cells. Building it ends, even for cells
   that were chosen to slow it down. It tries multipliers until one fits.
 - No other call panics. Arithmetic that isn't proved safe is checked at run time, and so is the

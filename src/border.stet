@@ -1,4 +1,4 @@
-// The part of a zone's border that's on one face, as a tree of boxes around stretches of it.
+// The part of a zone's border that's on one face, as trees of boxes around stretches of it.
 //
 // A probe that touches no edge is all inside or all outside, and it's inside if a ray from it
 // crosses an odd number of edges. But that needn't follow the ray. A stretch and the straight line
@@ -10,10 +10,33 @@ import random
 import ./circle { Overlap }
 import ./grid { Triangle }
 import ./plane { Bounds, Order, Probe, Spot }
+import ./sharing { Separated }
 import ./strip { Strip }
 
+// The loops say what's inside. The lines are shared edges that have the same on both sides, so they
+// only add to the zone where the loops leave it out.
+pub type Border { loops: Tree, lines: Tree }
+
+// Each ring has at least one edge, and ends by repeating its first corner.
+pub fn Border.new(take rings: List<List<Spot>>) -> Border {
+  Separated { loops, lines } = sharing.separate(rings)
+  Border { loops: Tree(loops), lines: Tree(lines) }
+}
+
+pub fn Border.overlap(self, probe: Probe) -> Overlap {
+  enclosed = @loops.overlap(probe)
+  if enclosed == :outside { @lines.overlap(probe) } else { enclosed }
+}
+
+// Says whether the strip along some edge passes a test. Only a strip that touches `triangle` may
+// pass, and if one does, so must any that has it inside. Then a stretch can be skipped if the strip
+// around its box fails.
+pub fn Border.any_strip(self, reach: F64, triangle: Triangle, passes: fn(Strip) -> Bool) -> Bool {
+  @loops.any_strip(reach, triangle, passes) or @lines.any_strip(reach, triangle, passes)
+}
+
 // Each stretch is followed by those that it's divided into.
-pub type Border { stretches: List<Stretch> = [] }
+type Tree { stretches: List<Stretch> = [] }
 
 // Part of a ring, or some whole rings, which end where they start. `parts` counts the stretches in
 // it at every depth. Only one that has none lists its corners.
@@ -22,15 +45,14 @@ type Stretch { bounds: Bounds, from: Spot, to: Spot, parts: Size = 0, corners: L
 // A stretch with more edges than this is divided.
 const most_edges = 8
 
-// Each ring has at least one edge, and ends by repeating its first corner.
-pub fn Border.new(take rings: List<List<Spot>>) -> Border {
+fn Tree.new(take rings: List<List<Spot>>) -> Tree {
   // This keeps the way that the rings were written from shaping the tree.
   for edit ring in rings { start_at_least_corner(edit ring) }
   rings.sort()
 
-  var border = Border {}
-  if not rings.is_empty() { border.add_rings(edit rings) }
-  border
+  var tree = Tree {}
+  if not rings.is_empty() { tree.add_rings(edit rings) }
+  tree
 }
 
 // The ring then runs toward the lesser of that corner's neighbors.
@@ -42,7 +64,7 @@ fn start_at_least_corner(edit ring: List<Spot>) {
   if ring[last - 1] < ring[1] { ring.reverse() }
 }
 
-fn Border.add_rings(edit self, edit rings: [List<Spot>]) {
+fn Tree.add_rings(edit self, edit rings: [List<Spot>]) {
   require rings.size > 0
   claim terminates
   decreases rings.size
@@ -76,7 +98,7 @@ fn best_order(rings: [List<Spot>], bounds: Bounds) -> Order {
 }
 
 // allow(deep-input): Each call has half as many edges.
-fn Border.add_stretch(edit self, corners: [Spot]) {
+fn Tree.add_stretch(edit self, corners: [Spot]) {
   claim terminates
   decreases corners.size
 
@@ -92,7 +114,7 @@ fn Border.add_stretch(edit self, corners: [Spot]) {
   @stretches[at].parts = @stretches.size - at - 1
 }
 
-pub fn Border.overlap(self, probe: Probe) -> Overlap {
+fn Tree.overlap(self, probe: Probe) -> Overlap {
   var is_inside = false, at = 0
   while at < @stretches.size {
     stretch = @stretches[at]
@@ -113,10 +135,7 @@ pub fn Border.overlap(self, probe: Probe) -> Overlap {
   if is_inside { :inside } else { :outside }
 }
 
-// Says whether the strip along some edge passes a test. Only a strip that touches `triangle` may
-// pass, and if one does, so must any that has it inside. Then a stretch can be skipped if the strip
-// around its box fails.
-pub fn Border.any_strip(self, reach: F64, triangle: Triangle, passes: fn(Strip) -> Bool) -> Bool {
+fn Tree.any_strip(self, reach: F64, triangle: Triangle, passes: fn(Strip) -> Bool) -> Bool {
   // This is much quicker than a strip, but can reach nearly four times as far.
   probe = Probe { triangle, margin: 1.5 * reach }
   var at = 0

@@ -27,14 +27,46 @@ fn any_ring(edit rng: random.Rng) -> List<Spot> {
 test "opening only the boxes at a probe gives the same answer as trying every edge" (seed: u32) {
   var rng = random.new(seed)
   rings = List.filled_by(rng.below(12), _ => any_ring(edit rng))
-  border = Border(rings)
+  tree = Tree(rings)
   for _ in 0..40 {
-    (x, y) = (F64(rng.below(128)) / 256.0, F64(rng.below(128)) / 256.0)
-    size = F64(rng.between(-1, 1)) / F64(8 << rng.below(7))
-    triangle = Triangle { sides: Vector { x, y, z: 1.0 - size - x - y }, size }
-    probe = Probe { triangle, margin: 3e-14 }
-    expect border.overlap(probe) == plain_overlap(rings, probe)
+    probe = any_probe(edit rng)
+    expect tree.overlap(probe) == plain_overlap(rings, probe)
   }
+}
+
+fn any_probe(edit rng: random.Rng) -> Probe {
+  (x, y) = (F64(rng.below(128)) / 256.0, F64(rng.below(128)) / 256.0)
+  size = F64(rng.between(-1, 1)) / F64(8 << rng.below(7))
+  Probe {
+    triangle: Triangle { sides: Vector { x, y, z: 1.0 - size - x - y }, size },
+    margin: 3e-14,
+  }
+}
+
+// With only nine places for corners, rings share edges any number of times, and many meet at each.
+test "a probe on shared edges is inside just when the zone is on both sides of them" (seed: u32) {
+  var rng = random.new(seed)
+  var places = List.filled_by(9, i => Spot { x: F64(i % 3) / 4.0, y: F64(i / 3) / 4.0 })
+  rings = List.filled_by(rng.below(12), _ => {
+    rng.shuffle(edit places)
+    places[..rng.between(3, 6)] + [places[0]]
+  })
+
+  (border, edges) = (Border(rings), edges_of(rings))
+  dividing =
+    edges.filter(((a, b)) => edges.count(edge => edge == (a, b) or edge == (b, a)) % 2 == 1)
+  for _ in 0..40 {
+    probe = any_probe(edit rng)
+    is_enclosed = plain_overlap(dividing.map(((a, b)) => [a, b]), probe) == :inside
+    expect border.overlap(probe) == if is_enclosed { :inside } else { plain_overlap(rings, probe) }
+  }
+}
+
+test "a ring that only repeats an edge of its own is left as it was drawn" {
+  (a, b, c) = (Spot { x: 0.0, y: 0.0 }, Spot { x: 0.5, y: 0.0 }, Spot { x: 0.0, y: 0.5 })
+  (middle, apart) = (Spot { x: 0.1, y: 0.1 }, Spot { x: 0.6, y: 0.0 })
+  rings: List<List<Spot>> = [[a, middle, a, b, c, a], [b, apart, Spot { x: 0.6, y: 0.1 }, b]]
+  expect sharing.separate(rings) == Separated { loops: rings }
 }
 
 // The rings shrink to a few kilometers, anywhere on the face, since its plane stretches unevenly.
@@ -102,7 +134,8 @@ fn rewritten(rings: [List<Spot>], edit rng: random.Rng) -> List<List<Spot>> {
 // A call's time goes on the boxes that it opens. Unlike that time, this is the same on every run.
 fn Border.boxes_at(self, spot: Spot) -> Int {
   probe = Probe { triangle: Triangle { sides: spot.direction(), size: 0.0 }, margin: 3e-14 }
-  @stretches.count(stretch => probe.may_touch(stretch.bounds))
+  @loops.stretches.count(stretch => probe.may_touch(stretch.bounds))
+    + @lines.stretches.count(stretch => probe.may_touch(stretch.bounds))
 }
 
 // The tree has 11 levels. A point is usually in one or two boxes of each, and this allows four.

@@ -339,9 +339,9 @@ fn rank_gains() -> [[[u16; 5]; 3]; max_level] {
 // This bounds the time that's spent on an edge which never has the outside next to it.
 const most_looks = 32
 
-// A zone's edge can have the zone on both sides, or go around a hole that's too small to matter,
-// and splitting along those would waste the budget. So a cell whose children are all touched is
-// ranked by the coarsest split below it that drops something.
+// An edge that isn't shared can still have the zone on both sides, or go around a hole that's too
+// small to matter, and splitting along those would waste the budget. So a cell whose children are
+// all touched is ranked by the coarsest split below it that drops something.
 fn rank_by_looking_ahead(zone: Zone, start: Cell, finest_level: Level) -> u16 {
   claim terminates
   claim never panics

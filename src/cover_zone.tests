@@ -185,6 +185,14 @@ fn parcels(count: Int) -> List<List<Point>> {
   })
 }
 
+// The same square, in `count` columns that run along each other with different corners.
+fn columns(count: Int) -> List<List<Point>> {
+  List.filled_by(count, i => {
+    (west, east) = (7.0 + F64(i) / F64(count), 7.0 + F64(i + 1) / F64(count))
+    box(44.0, west, 45.0, east) + [Point(44.5, west)]
+  })
+}
+
 // The same square, with `count` holes of about a meter.
 fn ponds(count: Int) -> List<List<Point>> {
   var rng = random.new(1)
@@ -197,7 +205,7 @@ fn ponds(count: Int) -> List<List<Point>> {
 test "the budget isn't wasted on shared edges, or on holes that are too small to matter" {
   whole = Zone(parcels(1))
   budget = each(100, 500)
-  for all in [parcels(2), parcels(30), ponds(1000)] {
+  for all in [parcels(2), parcels(30), columns(30), ponds(1000)] {
     covering = cover_zone(Zone(all), budget)
     expect covering.cells.size > budget * 9 / 10
     expect covering.area() < cover_zone(whole, budget * 3 / 4).area()
@@ -205,7 +213,7 @@ test "the budget isn't wasted on shared edges, or on holes that are too small to
 }
 
 test "nor do those take much of a budget that's enough for the finest level" {
-  for all in [parcels(2), parcels(30), ponds(1000), rings.lake_with_an_island()] {
+  for all in [parcels(2), parcels(30), columns(30), ponds(1000), rings.lake_with_an_island()] {
     zone = Zone(all)
     exact = cover_zone(zone, Int.max_value(), 12)
     expect cover_zone(zone, exact.cells.size + 3, 12) == exact

@@ -20,6 +20,9 @@ pub fn Spot.toward(direction: Vector) -> Spot {
 // It isn't a unit vector.
 pub fn Spot.direction(self) -> Vector { Vector { x: @x, y: @y, z: 1.0 - @x - @y } }
 
+// In radians, on the plane.
+pub fn Spot.bearing_to(self, other: Spot) -> F64 { (other.y - @y).atan2(other.x - @x) }
+
 fn Spot.dot(self, other: Spot) -> F64 { @x * other.x + @y * other.y }
 
 // Rings are cut off this far outside a face, so that the edges along the cut touch nothing in it.

@@ -141,8 +141,8 @@ pub proof fn a_tolerance_only_adds(rings: [List<Point>], tolerance: F64, point: 
   }
 }
 
-// A cell that an edge touches counts as partly inside, even if the zone is on both sides of that
-// edge, unless it's all within the tolerance of one edge.
+// A cell that an edge touches counts as partly inside, unless that's a shared edge with the zone on
+// both sides, or the cell is all within the tolerance of one edge.
 internal fn Zone.overlap(self, cell: Cell) -> Overlap { @overlap_on(cell.face(), cell.triangle()) }
 
 inline fn Zone.overlap_on(self, face: Face, triangle: Triangle) -> Overlap {
