@@ -59,7 +59,7 @@ None.
   seam needs a cell for the face there, so it can raise the smallest budget that works.
 - A cell or a face that a zone just touches counts, and one that's over a micrometer away doesn't.
 - With budget to spare, a zone's covering holds exactly the cells of the finest level that count.
-  With less, it's about as tight as the budget allows.
+  With less, it's usually about as tight as the budget allows. README.md has the exceptions.
 - A zone of 100,000 corners is made in under a second, covered with a budget of 10,000 in under a
   second, and asked about a million points in under two. That's for a real border: README.md has the
   shapes that are slower. The limits for making and asking hold with a tolerance too. Covering can

@@ -95,6 +95,21 @@ fn main() {
   first. `ring` is the first faulty one, counted from 0. If the rings are sound, it's
   `:tolerance(meters)` for a tolerance that isn't a number from 0 to 1,000.
 - A point that's outside by less than a micrometer may get either answer, but always the same one.
+- A covering is usually about as tight as its budget allows, but a small budget can do much worse
+  for scattered rings. With seven small islands and a budget of 8, 99 zones in 100 were within 1.4
+  times the least area possible. But one had three times, and a similar zone had nearly four.
+
+### Zones that strangers draw
+
+**A budget alone doesn't bound the time,** and no shape is refused for being slow. With a budget of
+10,000, covering 2,500 nested boxes takes over half a minute. So a service should limit:
+
+- **The corners, over all of a zone's rings, as well as the budget.** At worst, the time grows with
+  the two multiplied. 250 nested boxes take 2 s with a budget of 10,000, and 0.1 s with 1,000. The
+  corners also bound the time for `Zone` and `contains`.
+- **The tolerance,** which can make covering tens of times as slow. See Speed, below.
+- **The processor time,** if it needs a firm limit. Call `cover_zone` inside `tasks.isolated`, with
+  `limits: tasks.Limits { cpu: :total(1s) }`. A JavaScript build doesn't enforce that.
 
 ### A tolerance for GPS error
 
@@ -161,13 +176,22 @@ test/large.stet times two zones of 100,000 corners:
 | One wavy border | 0.03 s | 0.14 s | 0.19 s |
 | With a tolerance of 25 m | 0.03 s | 0.23 s | 0.25 s |
 | With 1,000 m | 0.03 s | 1 s | 0.28 s |
-| 25,000 islands | 0.07 s | 0.11 s | 0.7 s |
-| With 1,000 m | 0.07 s | 0.7 s | 1.9 s |
+| 25,000 islands | 0.1 s | 0.11 s | 0.7 s |
+| With 1,000 m | 0.1 s | 0.7 s | 1.9 s |
+
+test/many_rings.stet times 22,500 parcels that share their edges. They're made in 0.1 s, and get
+their outline's 266,117 cells in 0.5 s. It also times 25,000 sectors around one mast. In any order,
+those take 0.6 s to cover with a budget of 10,000, and 0.7 s for a million points.
 
 A call takes longer the more stretches of border surround its point. With as many corners,
 `contains` takes 8 µs in a star of 25,000 spikes, 0.5 ms in rings that are nested 25,000 deep, and
-2 ms in a random scribble. Covering those slows down in step. A tolerance makes covering up to ten
-times as slow, and most so where many edges are within it of one place.
+2 ms in a random scribble. Covering those slows down in step.
+
+A tolerance slows covering too, by no fixed factor, and most where many edges are within it of one
+place. For a round ring of radius 300 meters, with 100,000 corners that each have 3 meters of noise,
+a tolerance of 1,000 takes a budget of 10,000 from about half a second to 13 s. Shared edges near
+the outline count for that, so small parcels with a tolerance can take six times as long as their
+outline.
 
 ## What's proved
 
@@ -219,8 +243,8 @@ are on or near seams and poles, and circles from a single point to the whole glo
 - A point is inside its cell, to within 13 nanometers. A cell's corners, center and area are right.
 - **A covering leaves out no part of its circle.** The test measures the distance to every cell
   that was left out.
-- A covering is about as tight as its budget allows, and a budget below 8 is only refused if the
-  circle comes within 0.7 micrometers of more faces than that.
+- A circle's covering is usually about as tight as its budget allows, and a budget below 8 is only
+  refused if the circle comes within 0.7 micrometers of more faces than that.
 - `Cell.at`, `Circle.contains` and `cover` first try a quick estimate, and fall back on the full
   calculation when that's too close to call. Tests compare their answers with the plain versions in
   src/plain.tests, and those of `Cell.at` and `cover` with checksums from the first version.
@@ -236,8 +260,8 @@ are on or near seams and poles, and circles from a single point to the whole glo
   only just does. The test measures the distance to every cell that was left out. With budget to
   spare, the covering has just the cells that the zone touches, to within a micrometer, and so does
   the count in `needed`.
-- A zone's covering is about as tight as its budget allows, even if the zone has tiny holes or a
-  tolerance.
+- Tiny holes and a tolerance waste little of a zone's budget, for the shapes that are tried. No test
+  compares a covering with the best one possible.
 - A zone that's cut into rings which share edges gets its outline's covering, whatever the budget.
   With a tolerance, the cuts never add a cell that has to be split.
 - Rings are about as quick in any order, and from any corner. Tests count the work for fans and
