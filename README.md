@@ -104,9 +104,9 @@ fn main() {
 **A budget alone doesn't bound the time,** and no shape is refused for being slow. With a budget of
 10,000, covering 2,500 nested boxes takes over half a minute. So a service should limit:
 
-- **The corners, over all of a zone's rings, as well as the budget.** At worst, the time grows with
-  the two multiplied. 250 nested boxes take 2 s with a budget of 10,000, and 0.1 s with 1,000. The
-  corners also bound the time for `Zone` and `contains`.
+- **The corners, over all of a zone's rings, as well as the budget.** For nested boxes, ten times as
+  much of either takes up to twenty times as long. 250 of them take 2 s with a budget of 10,000, and
+  0.1 s with 1,000. The corners also bound the time for `Zone` and `contains`.
 - **The tolerance,** which can make covering tens of times as slow. See Speed, below.
 - **The processor time,** if it needs a firm limit. Call `cover_zone` inside `tasks.isolated`, with
   `limits: tasks.Limits { cpu: :total(1s) }`. A JavaScript build doesn't enforce that.
