@@ -81,3 +81,36 @@ test "the README's zone with a tolerance" {
   parking = Zone([corners], tolerance: 25.0)
   expect parking.contains(Point(48.5, 1.9997)) and not parking.contains(Point(48.5, 1.9996))
 }
+
+// What a call's failure says. Returns none if the call succeeds.
+fn refusal<T, E: Shown>(call: fn() -> T fails E) -> Text? {
+  _ = call() catch e { return "{e}" }
+  none
+}
+
+test "a point's refusal names its latitude first, and then its longitude" {
+  expect refusal(() => Point(91.0, each(0.0, F64.infinity())))
+    == "the latitude 91 isn't between -90 and 90"
+  expect refusal(() => Point(0.0, F64.infinity())) == "the longitude Infinity isn't a finite number"
+}
+
+test "the refusal of a radius, a budget or a zone of no rings says what's needed" {
+  pole = Point(90.0, 0.0)
+  circle = Circle(pole, 1.0)
+  expect refusal(() => Circle(pole, -1.0)) == "a radius has to be 0 meters or more, and -1 isn't"
+  expect refusal(() => cover(circle, 3))
+    == "the region needs a budget of 4, a cell for each face it touches"
+  expect refusal(() => Zone([])) == "a zone needs at least one ring"
+}
+
+test "two names for one place aren't equal, but are no distance apart" {
+  (first, second) =
+    each((Point(0.0, 180.0), Point(0.0, -180.0)), (Point(90.0, 0.0), Point(90.0, 77.0)))
+  expect first != second and first.distance_to(second) == 0.0
+  expect Circle(first, 0.0).contains(second)
+}
+
+test "a caller can check a level that comes from outside" {
+  expect Level.of(0) == 0 and Level.of(30) == 30
+  expect Level.of(each(-1, 31)) is none
+}

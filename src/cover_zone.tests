@@ -286,3 +286,55 @@ test "a ring that's given twice is covered along its edges, and a third time fil
   expect not twice.contains(Point(48.5, 2.0001)) and not twice.contains(Point(48.5, 2.5))
   Zone([square, square, square]).expect_covered([(48.5, 2.0), (48.5, 2.0001), (48.5, 2.5)])
 }
+
+test "an edge that's shared on longitude 180 doesn't change a covering" {
+  zone = Zone([box(10.0, 179.0, 11.0, 180.0), box(10.0, -180.0, 11.0, -179.0)])
+  south = ring([(10.0, 179.0), (10.0, 180.0), (10.0, -179.0)])
+  north = ring([(11.0, -179.0), (11.0, 180.0), (11.0, 179.0)])
+  expect cover_zone(zone, 1) fails BudgetTooSmall { needed: 2 }
+
+  covering = cover_zone(zone, 2000, 13)
+  expect covering.cells.size == 1400 and covering == cover_zone(Zone([south + north]), 2000, 13)
+}
+
+test "an edge that's shared from a pole doesn't change a covering" {
+  west = ring([(90.0, 0.0), (80.0, 10.0), (80.0, 40.0)])
+  east = ring([(90.0, 77.0), (80.0, 40.0), (80.0, 70.0)])
+  outline = ring([(90.0, 0.0), (80.0, 10.0), (80.0, 40.0), (80.0, 70.0)])
+  zone = Zone([west, east])
+  expect cover_zone(zone, 3) fails BudgetTooSmall { needed: 4 }
+
+  covering = cover_zone(zone, 2000, 9)
+  expect covering.cells.size == 425 and covering == cover_zone(Zone([outline]), 2000, 9)
+}
+
+test "neighbors with different corners have the line between them, and their outline's cells" {
+  zone = Zone([box(48.0, 2.0, 49.0, 3.0), box(48.0, 3.0, 48.5, 4.0)])
+  zone.expect_covered([(48.25, 3.0), (48.75, 3.0), (48.25, 3.5)])
+  expect not zone.contains(Point(48.75, 3.0001))
+
+  south = ring([(48.0, 2.0), (48.0, 3.0), (48.0, 4.0)])
+  north = ring([(48.5, 4.0), (48.5, 3.0), (49.0, 3.0), (49.0, 2.0)])
+  covering = cover_zone(zone, 10_000, 12)
+  expect covering.cells.size == 417 and covering == cover_zone(Zone([south + north]), 10_000, 12)
+}
+
+test "an outer edge that a hole shares is in the zone and its coverings" {
+  (square, hole) = (box(48.0, 2.0, 49.0, 3.0), ring([(48.0, 3.0), (49.0, 3.0), (48.5, 2.5)]))
+  notched = Zone([square, hole])
+  notched.expect_covered([(48.5, 3.0), (48.5, 2.2)])
+  expect not notched.contains(Point(48.5, 2.9999)) and not notched.contains(Point(48.5, 3.0001))
+
+  with_a_neighbor = Zone([square, hole, box(48.0, 3.0, 49.0, 4.0)])
+  with_a_neighbor.expect_covered([(48.5, 3.0), (48.5, 2.2), (48.5, 3.0001)])
+  expect not with_a_neighbor.contains(Point(48.5, 2.9999))
+}
+
+test "the line where a ring doubles back is in the zone and its coverings" {
+  corners = ring([(48.0, 2.0), (48.0, 3.0), (49.0, 3.0), (50.0, 3.0), (49.0, 3.0), (49.0, 2.0)])
+  zone = Zone([corners])
+  zone.expect_covered([(48.5, 2.5), (49.5, 3.0), (50.0, 3.0)])
+  for point in ring([(49.5, 3.0001), (49.5, 2.9999), (50.0001, 3.0)]) {
+    expect not zone.contains(point)
+  }
+}
