@@ -2,22 +2,18 @@ import math { pi, tau }
 import random
 import /globecells { cover }
 import ./circle { Circle }
-import ./helpers { Disk, Place, all_cells, angle_to_cell, any_circle, named, point_from }
+import ./helpers {
+  Disk, Place, all_cells, angle_to_cell, any_circle, cells_left_out, named, point_from,
+}
 import ./plain
 import ./point { Point, earth_radius }
 
 type Budget = Int where 8 <= it <= 100
 
-// This walks all that the covering leaves out, so unlike a sample of points it can't miss a sliver.
 fn expect_nothing_left_out(circle: Circle, covering: Covering) {
   center = circle.center.direction()
-  var waiting = all_cells(0)
-  while waiting.pop() is some(next) {
-    if not covering.intersects(next) {
-      expect angle_to_cell(center, next) > circle.radius / earth_radius
-    } else if not covering.contains(next) {
-      waiting.extend(next.children() else panic("a leaf is either in or out"))
-    }
+  for each in cells_left_out(covering) {
+    expect angle_to_cell(center, each) > circle.radius / earth_radius
   }
 }
 

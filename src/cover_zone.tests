@@ -2,11 +2,11 @@
 
 import random
 import /globecells { cover_zone }
-import ./cell { Cell, Level }
+import ./cell { Cell }
 import ./cover { BudgetTooSmall }
 import ./helpers { Path, all_cells, named, turning_point }
 import ./point { Point }
-import ./rings { Sketch, angle_between, box, micrometer, point_by_an_edge, ring, rounding }
+import ./rings { Sketch, angle_between, box, micrometer, point_by_an_edge, ring }
 import ./zone { Zone }
 
 type Budget = Int where 8 <= it <= 40
@@ -57,58 +57,10 @@ test "Manhattan" {
   expect fine.cells.all(each => middle.contains(each))
 }
 
-// This walks all that the covering leaves out, so unlike a sample of points it can't miss a sliver.
-test "every cell that's left out is clear of the zone" (
-  sketch: Sketch,
-  budget: Budget,
-  finest: Level,
-) {
-  all = sketch.rings()
-  covering = cover_zone(Zone(all), budget, finest)
-  expect covering.cells.size <= budget
-  expect covering.cells.all(each => each.level() <= finest)
-
-  var waiting = all_cells(0)
-  while waiting.pop() is some(next) {
-    if not covering.intersects(next) {
-      expect angle_between(next, all) > 0.2 * micrometer
-    } else if not covering.contains(next) {
-      waiting.extend(next.children() else panic("a leaf is either in or out"))
-    }
-  }
-}
-
-test "a zone needs a cell for each face that it reaches, and for no other" (sketch: Sketch) {
-  all = sketch.rings()
-  gaps = all_cells(0).map(face => angle_between(face, all))
-  expect cover_zone(Zone(all), gaps.count(gap => gap <= micrometer)) succeeds
-  expect cover_zone(Zone(all), gaps.count(gap => gap <= rounding) - 1) fails BudgetTooSmall { .. }
-}
-
 test "a tighter budget only makes a zone's covering coarser" (sketch: Sketch, budget: Budget) {
   zone = Zone(sketch.rings())
   coarse = cover_zone(zone, budget)
   expect cover_zone(zone, budget + 1 + sketch.seed % 50).cells.all(fine => coarse.contains(fine))
-}
-
-test "with budget to spare, a covering is just the cells that count" (sketch: Sketch) {
-  all = sketch.rings()
-  zone = Zone(all)
-
-  // At this level the zone is only a few cells across.
-  coarsest = cover_zone(zone, 8).cells.map(each => each.level()).min() else panic("it has cells")
-  level = min(coarsest + 2, 30)
-  covering = cover_zone(zone, Int.max_value(), level)
-  var waiting = all_cells(0)
-  while waiting.pop() is some(next) {
-    if not covering.intersects(next) {
-      expect angle_between(next, all) > rounding
-    } else if next.level() == level {
-      expect covering.contains(next) and angle_between(next, all) <= micrometer
-    } else {
-      waiting.extend(next.children() else panic("it's above the finest level"))
-    }
-  }
 }
 
 // Every edge lies along the sides of cells, and every corner is where they meet.

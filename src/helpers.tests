@@ -4,6 +4,7 @@ import math { pi }
 import random
 import ./cell { Cell, Face, Level }
 import ./circle { Circle }
+import ./covering { Covering }
 import ./point { Point, earth_radius }
 import ./vector { Vector }
 
@@ -36,6 +37,21 @@ pub fn all_cells(level: Level) -> List<Cell> {
   }
 
   names.map(name => named(name))
+}
+
+// All that a covering leaves out, as the largest cells that it doesn't touch. Unlike a sample of
+// points, these can't miss a sliver.
+pub fn cells_left_out(covering: Covering) -> List<Cell> {
+  var left_out = List<Cell>(), waiting = all_cells(0)
+  while waiting.pop() is some(next) {
+    if not covering.intersects(next) {
+      left_out.push(next)
+    } else if not covering.contains(next) {
+      waiting.extend(next.children() else panic("a leaf is either in or out"))
+    }
+  }
+
+  left_out
 }
 
 // A point, in a form that tests can generate. It's often on a seam or a pole, or a hair from one.

@@ -1,94 +1,18 @@
-// Zones with a tolerance, against the plain model, which only has to say how far the rings are.
+// What only a zone with a tolerance has to do. The rules for every zone are tried with a tolerance
+// in zone_model.tests.
 
 import math { tau }
 import random
-import /globecells { BudgetTooSmall, cover_zone }
+import /globecells { cover_zone }
 import ./cell { Cell, Level }
 import ./circle { Circle }
-import ./helpers { Place, all_cells, any_point, point_from, turning_point }
+import ./helpers { Place, any_point, point_from, turning_point }
+import ./plans { Plan }
 import ./point { Point, earth_radius }
-import ./rings { Sketch, angle_between, angle_to_zone, micrometer, point_by_an_edge, rounding }
+import ./rings { angle_between, angle_to_zone, micrometer, point_by_an_edge }
 import ./zone { Zone }
 
 type Budget = Int where 8 <= it <= 40
-
-// Rings and a tolerance, in a form that tests can generate. A town's rings aren't much larger than
-// the tolerance, so what it adds overlaps itself, and reaches faces that the rings don't.
-data Plan { sketch: Sketch, is_town: Bool }
-
-fn Plan.meters(self) -> F64 {
-  var rng = random.new(@sketch.seed / 2)
-  [1000.0, 25.0, 1000.0 * rng.float(), 1000.0 * (1e-12).pow(rng.float())][rng.below(4)]
-}
-
-fn Plan.angle(self) -> F64 { @meters() / earth_radius }
-
-fn Plan.rings(self) -> List<List<Point>> {
-  if not @is_town { return @sketch.rings() }
-
-  var rng = random.new(@sketch.seed)
-  step = max(@angle(), 10.0 * micrometer)
-  all = List.filled_by(1 + rng.below(3), _ => {
-    var corner = point_from(@sketch.center.point(), 3.0 * step * rng.float(), tau * rng.float())
-    stride = step * 8.0 * (0.05).pow(rng.float())
-    List.filled_by(3 + rng.below(20), _ => {
-      corner = point_from(corner, stride * (0.5 + rng.float()), tau * rng.float())
-      corner
-    })
-  })
-
-  rings.with_shared_edges(edit rng, all)
-}
-
-// Walks away from a point on an edge, to the last point that the zone contains and the first that
-// it doesn't. Returns none if the walk stays inside.
-fn Plan.find_limit(self, zone: Zone, edit rng: random.Rng) -> (Point, Point)? {
-  (start, bearing) = (point_by_an_edge(edit rng, @rings(), 0.0), tau * rng.float())
-  far = 10.0 * (@angle() + micrometer)
-  if zone.contains(point_from(start, far, bearing)) { return none }
-
-  (last_in, first_out) =
-    turning_point(0.0, far, angle => zone.contains(point_from(start, angle, bearing)))
-  (point_from(start, last_in, bearing), point_from(start, first_out, bearing))
-}
-
-test "a zone has all that's within its tolerance, and nothing a micrometer beyond" (
-  plan: Plan,
-  place: Place,
-) {
-  var rng = random.new(plan.sketch.seed)
-  (all, angle) = (plan.rings(), plan.angle())
-  zone = Zone(all, plan.meters())
-  var points: List<Point> = [place.point()]
-  for away in [0.5 * angle, angle, angle + 1.1 * micrometer, 2.0 * angle, 1e-3, 0.1] {
-    for _ in 0..4 { points.push(point_by_an_edge(edit rng, all, away)) }
-  }
-
-  for _ in 0..8 {
-    if plan.find_limit(zone, edit rng) is some((last_in, first_out)) {
-      points.extend([last_in, first_out])
-    }
-  }
-
-  for point in points {
-    gap = angle_to_zone(point.direction(), all)
-    if gap <= angle + rounding { expect zone.contains(point) }
-    if gap > angle + micrometer { expect not zone.contains(point) }
-  }
-}
-
-test "even at a tolerance's very limit, it doesn't matter how the rings are written" (plan: Plan) {
-  var rng = random.new(plan.sketch.seed)
-  (all, meters) = (plan.rings(), plan.meters())
-  zone = Zone(all, meters)
-  backward = Zone(all.reversed().map(ring => [ring[0]] + ring.reversed()), meters)
-  stuttering = Zone(all.map(ring => ring.flat_map(corner => [corner, corner])), meters)
-  for _ in 0..8 {
-    (last_in, first_out) = plan.find_limit(zone, edit rng) else continue
-    expect backward.contains(last_in) and not backward.contains(first_out)
-    expect stuttering.contains(last_in) and not stuttering.contains(first_out)
-  }
-}
 
 // A face's border has edges of its own making, where the rings were cut off.
 test "the greatest tolerance adds nothing along a seam that runs through a hole" {
@@ -142,52 +66,6 @@ test "a cell counts if a tolerance just touches it, and not if it's over a micro
     if 2e-6 < meters <= 1000.0 {
       expect Zone(all, meters).overlap(cell) != :outside
       expect Zone(all, meters - 1e-6).overlap(cell) == :outside
-    }
-  }
-}
-
-// This walks all that the covering leaves out, so unlike a sample of points it can't miss a sliver.
-test "every cell that's left out is beyond the tolerance" (
-  plan: Plan,
-  budget: Budget,
-  finest: Level,
-) {
-  all = plan.rings()
-  covering = cover_zone(Zone(all, plan.meters()), budget, finest)
-  var waiting = all_cells(0)
-  while waiting.pop() is some(next) {
-    if not covering.intersects(next) {
-      expect angle_between(next, all) > plan.angle() + 0.2 * micrometer
-    } else if not covering.contains(next) {
-      waiting.extend(next.children() else panic("a leaf is either in or out"))
-    }
-  }
-}
-
-test "a zone needs a cell for each face that its tolerance reaches, and for no other" (plan: Plan) {
-  all = plan.rings()
-  zone = Zone(all, plan.meters())
-  gaps = all_cells(0).map(face => angle_between(face, all) - plan.angle())
-  expect cover_zone(zone, gaps.count(gap => gap <= micrometer)) succeeds
-  expect cover_zone(zone, gaps.count(gap => gap <= rounding) - 1) fails BudgetTooSmall { .. }
-}
-
-test "with budget to spare, a covering is just the cells within the tolerance" (plan: Plan) {
-  all = plan.rings()
-  zone = Zone(all, plan.meters())
-
-  // At this level the zone is only a few cells across.
-  coarsest = cover_zone(zone, 8).cells.map(each => each.level()).min() else panic("it has cells")
-  level = min(coarsest + 3, 30)
-  covering = cover_zone(zone, Int.max_value(), level)
-  var waiting = all_cells(0)
-  while waiting.pop() is some(next) {
-    if not covering.intersects(next) {
-      expect angle_between(next, all) > plan.angle() + rounding
-    } else if next.level() == level {
-      expect covering.contains(next) and angle_between(next, all) <= plan.angle() + micrometer
-    } else {
-      waiting.extend(next.children() else panic("it's above the finest level"))
     }
   }
 }

@@ -1,7 +1,6 @@
 import random
-import ./helpers { Place, any_point, turning_point }
 import ./point { earth_radius }
-import ./rings { Sketch, angle_to_zone, box, micrometer, point_by_an_edge, ring, rounding }
+import ./rings { angle_to_zone, box, point_by_an_edge, ring }
 
 test "a zone needs a ring" { expect Zone([]) fails :no_rings }
 
@@ -126,45 +125,6 @@ test "a ring may go all the way around a face" {
       (-35.0, -135.0),
       (-90.0, 0.0),
     ])
-}
-
-test "a zone has what the plain model has, and nothing a micrometer from it" (
-  sketch: Sketch,
-  place: Place,
-) {
-  var rng = random.new(sketch.seed)
-  all = sketch.rings()
-  zone = Zone(all)
-  var points: List<Point> = [place.point(), any_point(edit rng)]
-  for angle in [0.0, 0.1 * micrometer, 1.1 * micrometer, 3.0 * micrometer, 1e-9, 1e-4, 0.1, 1.0] {
-    for _ in 0..4 { points.push(point_by_an_edge(edit rng, all, angle)) }
-  }
-
-  for point in points {
-    gap = angle_to_zone(point.direction(), all)
-    if gap <= rounding { expect zone.contains(point) }
-    if gap > micrometer { expect not zone.contains(point) }
-  }
-}
-
-test "even at the very limit, it doesn't matter how the rings are written" (sketch: Sketch) {
-  var rng = random.new(sketch.seed)
-  all = sketch.rings()
-  zone = Zone(all)
-  backward = Zone(all.reversed().map(ring => [ring[0]] + ring.reversed()))
-  stuttering = Zone(all.map(ring => ring.flat_map(corner => [corner, corner])))
-  for _ in 0..8 {
-    Point { latitude, longitude } = point_by_an_edge(edit rng, all, 0.0)
-    (last_in, first_out) = turning_point(
-      latitude,
-      latitude - (1e-9).copysign(latitude),
-      north => zone.contains(Point(north, longitude)),
-    )
-    for point in [Point(last_in, longitude), Point(first_out, longitude)] {
-      expect backward.contains(point) == zone.contains(point)
-      expect stuttering.contains(point) == zone.contains(point)
-    }
-  }
 }
 
 test "a long border has the plain model's points" {
