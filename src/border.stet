@@ -7,8 +7,8 @@
 // opened.
 
 import random
-import ./circle { Overlap }
 import ./grid { Triangle }
+import ./overlap { Overlap }
 import ./plane { Bounds, Order, Probe, Spot }
 import ./sharing { Separated }
 import ./strip { Strip }

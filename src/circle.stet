@@ -3,6 +3,7 @@
 import math { pi }
 import ./cell { Face }
 import ./grid { Triangle }
+import ./overlap { Overlap, Overlaps }
 import ./point { Point, earth_radius }
 import ./vector { Vector }
 
@@ -91,14 +92,6 @@ inline fn rough_sine(radians: F64) -> F64 {
   high_terms = (square * (1.0 / 362_880.0) - 1.0 / 5040.0) * square + 1.0 / 120.0
   ((high_terms * square - 1.0 / 6.0) * square + 1.0) * radians
 }
-
-// How much of a cell is in a circle.
-internal type Overlap = outside | partly | inside
-
-// The overlaps of a cell's four children, with a bit for each digit. A child that's touched, and
-// not just partly, is inside.
-internal data Overlaps { touched: Digits, partly: Digits } where (partly & ~touched) == 0
-internal type Digits = u8 where it < 16
 
 // The radius that cells are tested against, in radians.
 internal fn Circle.angle(self) -> F64 { @radius / earth_radius + margin }

@@ -8,12 +8,12 @@
 part proofs/cover
 
 import ./cell { Cell, Level, max_level }
-import ./circle { Overlap, Overlaps }
 import ./covering { Covering }
 import ./ellipse { Depths }
 import ./grid
 import ./laws
 import ./outline { Outline, Piece, Region, Shape, has_digit, is_judged_outside }
+import ./overlap { Overlap, Overlaps }
 import ./zone { Zone }
 
 // A cell lies in one face, so a region needs a cell for each face that it touches. `needed` is the

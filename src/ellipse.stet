@@ -6,8 +6,8 @@
 // gets no answer, and the caller asks the Cap, so every answer is the one that the Cap would give.
 
 import ./cell { Level, max_level }
-import ./circle { Overlaps }
 import ./grid { Triangle }
+import ./overlap { Overlaps }
 import ./vector { Vector }
 
 // The largest radius in radians, about 1,270 km. From 0.25 on, a circle that touches a face can

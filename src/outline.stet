@@ -2,10 +2,11 @@
 // can, and by its Cap otherwise. A zone measures for itself.
 
 import ./cell { Cell, Level, max_level }
-import ./circle { Cap, Circle, Overlap, Overlaps }
+import ./circle { Cap, Circle }
 import ./ellipse { Depths, Ellipse, Grandchildren }
 import ./grid
 import ./laws
+import ./overlap { Overlap, Overlaps }
 import ./zone { Zone }
 
 // What a covering is made for.

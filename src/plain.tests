@@ -1,8 +1,9 @@
 // The plain way to work out each answer that has a faster one. Tests compare the two.
 
 import ./cell { Cell, Level }
-import ./circle { Cap, Circle, Overlap }
+import ./circle { Cap, Circle }
 import ./grid
+import ./overlap { Overlap }
 import ./point { Point }
 
 pub fn leaf_at(point: Point) -> Cell {

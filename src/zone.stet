@@ -2,8 +2,8 @@
 
 import ./border { Border }
 import ./cell { Cell, Face }
-import ./circle { Overlap, Overlaps }
 import ./grid { Triangle }
+import ./overlap { Overlap, Overlaps }
 import ./plane { Probe, Spot }
 import ./point { Point, earth_radius }
 
