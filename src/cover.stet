@@ -1,9 +1,9 @@
 // Covers a circle or a zone with no more cells than a budget allows.
 //
-// It starts with the faces that the region touches, and keeps splitting the cell that has the most
-// to gain, until a split would go over the budget. A split only drops children that are outside the
-// region. The budget has no say in the order of the splits, only in when they stop, so a covering
-// for a smaller budget contains the one for a larger.
+// It starts with the faces that the region touches, and keeps splitting the cell that ranking.stet
+// puts first, until a split would go over the budget. A split only drops children that are outside
+// the region. The budget has no say in the order of the splits, only in when they stop, so a
+// covering for a smaller budget contains the one for a larger.
 
 part proofs/cover
 
@@ -14,7 +14,7 @@ import ./grid
 import ./laws
 import ./outline { Outline, Piece, Region, Shape, has_digit, is_judged_outside }
 import ./overlap { Overlap, Overlaps }
-import ./zone { Zone }
+import ./ranking { Rank }
 
 // A cell lies in one face, so a region needs a cell for each face that it touches. `needed` is the
 // smallest budget that will do, and is never more than 8.
@@ -94,7 +94,7 @@ type Search {
 }
 
 // A cell on the region's edge, and how its children overlap the region.
-type Candidate { cell: Cell, depths: Depths, children: Overlaps, rank: u16 }
+type Candidate { cell: Cell, depths: Depths, children: Overlaps, rank: Rank }
 
 inline fn Candidate.piece(self) -> Piece {
   Piece { cell: @cell, level: @cell.level(), depths: @depths, children: @children }
@@ -281,13 +281,7 @@ inline fn Search.add(edit self, start: Piece) {
     proof a_wanted_leaf_is_in_a_touched_child(@outline.shape, piece, children)
     touched = children.touched.count_ones()
     if touched > 1 {
-      // Testing `touched` first would cost a circle a branch that is hard to predict.
-      rank = if @outline.shape.region is :zone(zone) and touched == 4 {
-        rank_by_looking_ahead(zone, piece.cell, @finest_level)
-      } else {
-        ranks[piece.level][touched - 2][children.partly.count_ones()]
-      }
-
+      rank = ranking.rank_split(@outline.shape.region, piece, children, @finest_level)
       candidate = Candidate { cell: piece.cell, depths: piece.depths, children, rank }
       proof keeping_a_verdict_changes_nothing(@outline.shape, piece, candidate)
       spec before = @candidates.items()
@@ -310,64 +304,6 @@ inline fn Search.add(edit self, start: Piece) {
   }
 
   @settled.push(piece.cell.number)
-}
-
-// The gain is the area that a split drops, for each cell that it adds. A child that's partly in the
-// region counts a little, since a later split can drop some of it. That weight was found by trial.
-// `idle_splits` have to come first, and each adds three cells and drops nothing.
-fn gain(level: Level, touched: Int, partly: Int, idle_splits: Int = 0) -> F64 {
-  area = F64((2 << (2 * (max_level - level))) - 2)
-  area * (F64(4 - touched) + 0.1 * F64(partly)) / F64(touched - 1 + 3 * idle_splits)
-}
-
-// How many gains are smaller than a candidate's, by its level, its 2 to 4 children that are
-// touched, and its 0 to 4 that are partly in the region.
-const ranks = rank_gains()
-
-const gains = List.filled_by(max_level * 15, i => gain(i / 15, i / 5 % 3 + 2, i % 5))
-const gains_in_order = gains.sorted()
-
-fn rank_of(gain: F64) -> u16 { u16(gains_in_order.partition_point(other => other < gain)) }
-
-fn rank_gains() -> [[[u16; 5]; 3]; max_level] {
-  var all = [[[u16(0); 5]; 3]; max_level]
-  for i, each in gains { all[i / 15][i / 5 % 3][i % 5] = rank_of(each) }
-
-  all
-}
-
-// This bounds the time that's spent on an edge which never has the outside next to it.
-const most_looks = 32
-
-// An edge that isn't shared can still have the zone on both sides, or go around a hole that's too
-// small to matter, and splitting along those would waste the budget. So a cell whose children are
-// all touched is ranked by the coarsest split below it that drops something.
-fn rank_by_looking_ahead(zone: Zone, start: Cell, finest_level: Level) -> u16 {
-  claim terminates
-  claim never panics
-
-  var waiting: List<Cell> = [start]
-  for looks in 0..=most_looks {
-    cell = waiting.get(looks) else break
-    (level, idle_splits) = (cell.level(), cell.level() - start.level())
-
-    // There may be something to drop just out of sight. It counts for half, which was found by
-    // trial.
-    if looks == most_looks { return rank_of(gain(level, 3, 3, idle_splits) / 2.0) }
-
-    Overlaps { touched, partly } = zone.child_overlaps(cell)
-    if touched != 15 {
-      return rank_of(gain(level, touched.count_ones(), partly.count_ones(), idle_splits))
-    }
-
-    if level + 1 < finest_level {
-      for digit in 0..4 {
-        if ((partly >> digit) & 1) == 1 { waiting.push(cell.child(digit)) }
-      }
-    }
-  }
-
-  0
 }
 
 fn Search.finish(take self) -> Covering {
