@@ -8,8 +8,8 @@ import ./src/cover
 import ./src/covering
 import ./src/grid
 import ./src/indexed
-import ./src/outline
 import ./src/point
+import ./src/region
 import ./src/zone
 
 pub type Cell = cell.Cell
@@ -42,16 +42,17 @@ pub fn cover(circle: Circle, budget: Int, finest_level: Level = max_level) -> Co
   }
 
   // A refusal names the smallest budget that works.
-  claim succeeds == (budget >= cover.least_budget(:circle(circle), finest_level))
+  claim succeeds == (budget >= cover.least_budget(region.of_circle(circle), finest_level))
   claim if fails BudgetTooSmall { needed } {
-    needed == cover.least_budget(:circle(circle), finest_level)
+    needed == cover.least_budget(region.of_circle(circle), finest_level)
   }
 
   // Whatever the budget, only the geometry can leave a place out.
   claim if succeeds {
     every leaf: Cell {
       if leaf.is_leaf() {
-        result.contains(leaf) or outline.is_judged_outside(:circle(circle), finest_level, leaf)
+        result.contains(leaf)
+          or region.is_judged_outside(region.of_circle(circle), finest_level, leaf)
       }
     }
   }
@@ -60,7 +61,8 @@ pub fn cover(circle: Circle, budget: Int, finest_level: Level = max_level) -> Co
   claim if succeeds {
     every leaf: Cell {
       if leaf.is_leaf() {
-        result.contains(leaf) == cover.is_left_in(:circle(circle), budget, finest_level, leaf)
+        result.contains(leaf)
+          == cover.is_left_in(region.of_circle(circle), budget, finest_level, leaf)
       }
     }
   }
@@ -69,7 +71,7 @@ pub fn cover(circle: Circle, budget: Int, finest_level: Level = max_level) -> Co
   claim never panics except [grid.position, grid.leaf_digits]
   claim terminates
 
-  cover.cover_region(:circle(circle), budget, finest_level)
+  cover.cover_region(region.of_circle(circle), budget, finest_level)
 }
 
 pub proof fn a_tighter_budget_only_makes_a_covering_coarser(
@@ -86,7 +88,7 @@ pub proof fn a_tighter_budget_only_makes_a_covering_coarser(
     if fine.contains(piece) { coarse.contains(piece) }
   }
 
-  cover.stopping_sooner_loses_nothing(:circle(circle), tighter, budget, finest_level)
+  cover.stopping_sooner_loses_nothing(region.of_circle(circle), tighter, budget, finest_level)
 }
 
 // The same as `cover`, for a zone.
@@ -108,7 +110,7 @@ pub fn cover_zone(zone: Zone, budget: Int, finest_level: Level = max_level) -> C
   claim if succeeds {
     every leaf: Cell {
       if leaf.is_leaf() {
-        result.contains(leaf) or outline.is_judged_outside(:zone(zone), finest_level, leaf)
+        result.contains(leaf) or region.is_judged_outside(:zone(zone), finest_level, leaf)
       }
     }
   }

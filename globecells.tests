@@ -9,7 +9,7 @@ test "`cover` passes on its circle, budget and finest level" (
 ) {
   budget = 8 + Int(extra) % 50
   covering = cover(disk.circle(), budget, finest)
-  expect covering == cover.cover_region(:circle(disk.circle()), budget, finest)
+  expect covering == cover.cover_region(region.of_circle(disk.circle()), budget, finest)
   expect covering.cells.all(each => each.level() <= finest)
 }
 

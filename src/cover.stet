@@ -12,9 +12,9 @@ import ./covering { Covering }
 import ./ellipse { Depths }
 import ./grid
 import ./laws
-import ./outline { Outline, Piece, Region, Shape, has_digit, is_judged_outside }
 import ./overlap { Overlap, Overlaps }
 import ./ranking { Rank }
+import ./region { Piece, Region, has_digit, is_judged_outside }
 
 // A cell lies in one face, so a region needs a cell for each face that it touches. `needed` is the
 // smallest budget that will do, and is never more than 8.
@@ -87,7 +87,7 @@ pub simd fn cover_region(region: Region, budget: Int, finest_level: Level = max_
 
 // Together, `settled` and `candidates` always cover the region.
 type Search {
-  outline: Outline,
+  region: Region,
   finest_level: Level,
   settled: List<u64> = [],
   candidates: Heap<Candidate> = Heap(),
@@ -118,12 +118,13 @@ inline fn Search.new(region: Region, finest_level: Level) -> Search {
     }
   }
 
-  var search = Search { outline: Outline(region), finest_level }
+  var search = Search { region, finest_level }
   search.reserve(32)
-  if search.outline.visit_enclosing_cell(finest_level) is some(start) {
-    search.add(search.outline.shape.piece(start))
+  if search.region.visit_enclosing_cell(finest_level) is some(start) {
+    proof the_cap_changes_no_piece(search.region, start)
+    search.add(search.region.piece(start))
   } else {
-    search.add_faces(search.outline.visit_faces())
+    search.add_faces(search.region.visit_faces())
   }
 
   search
@@ -138,25 +139,28 @@ inline fn Search.reserve(edit self, count: Int) {
 simd fn Search.add_faces(edit self, overlaps: [Overlap; 8]) {
   proved require @keeps_to(@finest_level)
   claim @keeps_to(old @finest_level)
+  claim identical(@region.geometry(), (old @region).geometry())
   claim @size() <= (old self).size() + 8
   claim every leaf: Cell {
     if leaf.is_leaf() {
-      @keeps(leaf) or @outline.shape.rules_out_on_face(overlaps[leaf.face()], leaf)
+      @keeps(leaf) or @region.geometry().rules_out_on_face(overlaps[leaf.face()], leaf)
     }
   }
 
   for face, overlap in overlaps {
+    invariant identical(@region.geometry(), (old @region).geometry())
     invariant @size() <= (old self).size() + face and @keeps_to(old @finest_level)
     invariant every leaf: Cell {
       if leaf.is_leaf() and leaf.face() < face {
-        @keeps(leaf) or @outline.shape.rules_out_on_face(overlaps[leaf.face()], leaf)
+        @keeps(leaf) or @region.geometry().rules_out_on_face(overlaps[leaf.face()], leaf)
       }
     }
 
     proof laws.a_face_holds_its_cells(face)
+    proof the_cap_changes_no_piece(@region, Cell.from_face(face))
     match overlap {
       :outside => {}
-      :partly => @add(@outline.shape.piece(Cell.from_face(face)))
+      :partly => @add(@region.piece(Cell.from_face(face)))
       :inside => @settled.push(Cell.from_face(face).number)
     }
   }
@@ -181,9 +185,11 @@ inline fn Search.split_best(edit self) {
 inline fn Search.split(edit self, parent: Candidate) {
   proved require @keeps_to(@finest_level) and parent.cell.level() < @finest_level
   claim @keeps_to(old @finest_level)
+  claim identical(@region.geometry(), (old @region).geometry())
   claim @work_left() < (old self).work_left() + work_at(parent.cell.level())
   claim every leaf: Cell {
-    if leaf.is_leaf() and ((old self).keeps(leaf) or wants(@outline.shape, parent.piece(), leaf)) {
+    if leaf.is_leaf()
+        and ((old self).keeps(leaf) or wants(@region.geometry(), parent.piece(), leaf)) {
       @keeps(leaf)
     }
   }
@@ -196,8 +202,9 @@ inline fn Search.split(edit self, parent: Candidate) {
 
   Candidate { cell, children, .. } = parent
   piece = parent.piece()
-  grandchildren = @outline.shape.grandchildren(piece)
-  proof a_wanted_leaf_is_in_a_touched_child(@outline.shape, piece, children)
+  grandchildren = @region.grandchildren(piece)
+  proof the_cap_changes_no_grandchildren(@region, piece)
+  proof a_wanted_leaf_is_in_a_touched_child(@region.geometry(), piece, children)
   var inside: u8 = children.touched & ~children.partly
   while inside != 0 {
     invariant @size() + inside.count_ones() + children.partly.count_ones()
@@ -222,6 +229,7 @@ inline fn Search.split(edit self, parent: Candidate) {
 
   var partly: u8 = children.partly
   while partly != 0 {
+    invariant identical(@region.geometry(), (old @region).geometry())
     invariant @size() + partly.count_ones() <= (old self).size() + children.touched.count_ones()
     invariant @keeps_to(old @finest_level) and partly < 16 and (partly & ~children.partly) == 0
     invariant @work_left()
@@ -230,7 +238,7 @@ inline fn Search.split(edit self, parent: Candidate) {
     invariant every leaf: Cell {
       if leaf.is_leaf()
           and ((old self).keeps(leaf)
-            or wants(@outline.shape, piece, leaf)
+            or wants(@region.geometry(), piece, leaf)
               and not has_digit(partly, laws.digit_toward(cell, leaf))) {
         @keeps(leaf)
       }
@@ -239,7 +247,7 @@ inline fn Search.split(edit self, parent: Candidate) {
     digit = partly.trailing_zeros()
     proof laws.a_leaf_is_in_one_child(cell, digit)
     child = piece.child(digit, grandchildren)
-    proof a_wanted_leaf_goes_to_its_child(@outline.shape, piece, children, digit, child)
+    proof a_wanted_leaf_goes_to_its_child(@region.geometry(), piece, children, digit, child)
     proof lowest_digit(partly)
     @add(child)
     partly &= partly - 1
@@ -250,9 +258,10 @@ inline fn Search.split(edit self, parent: Candidate) {
 inline fn Search.add(edit self, start: Piece) {
   proved require @keeps_to(@finest_level) and start.level == start.cell.level() <= @finest_level
   claim @keeps_to(old @finest_level)
+  claim identical(@region.geometry(), (old @region).geometry())
   claim @work_left() <= (old self).work_left() + work_at(start.level)
   claim every leaf: Cell {
-    if leaf.is_leaf() and ((old self).keeps(leaf) or wants(@outline.shape, start, leaf)) {
+    if leaf.is_leaf() and ((old self).keeps(leaf) or wants(@region.geometry(), start, leaf)) {
       @keeps(leaf)
     }
   }
@@ -265,6 +274,7 @@ inline fn Search.add(edit self, start: Piece) {
 
   var piece = start
   while piece.level < @finest_level {
+    invariant identical(@region.geometry(), (old @region).geometry())
     invariant piece.level == piece.cell.level() <= @finest_level
     invariant work_at(piece.level) <= work_at(start.level)
     invariant every leaf: Cell {
@@ -272,18 +282,18 @@ inline fn Search.add(edit self, start: Piece) {
     }
 
     invariant every leaf: Cell {
-      if leaf.is_leaf() and wants(@outline.shape, start, leaf) {
-        wants(@outline.shape, piece, leaf)
+      if leaf.is_leaf() and wants(@region.geometry(), start, leaf) {
+        wants(@region.geometry(), piece, leaf)
       }
     }
 
-    children = @outline.children(piece)
-    proof a_wanted_leaf_is_in_a_touched_child(@outline.shape, piece, children)
+    children = @region.children(piece)
+    proof a_wanted_leaf_is_in_a_touched_child(@region.geometry(), piece, children)
     touched = children.touched.count_ones()
     if touched > 1 {
-      rank = ranking.rank_split(@outline.shape.region, piece, children, @finest_level)
+      rank = ranking.rank_split(@region, piece, children, @finest_level)
       candidate = Candidate { cell: piece.cell, depths: piece.depths, children, rank }
-      proof keeping_a_verdict_changes_nothing(@outline.shape, piece, candidate)
+      proof keeping_a_verdict_changes_nothing(@region.geometry(), piece, candidate)
       spec before = @candidates.items()
       @candidates.push(candidate, gains_more)
       proof permutation_has_same_items(@candidates.items(), before + [candidate])
@@ -295,8 +305,9 @@ inline fn Search.add(edit self, start: Piece) {
     // Shrinking to the only child that's touched costs nothing, so it doesn't wait for its turn.
     digit = children.touched.trailing_zeros()
     proof laws.a_leaf_is_in_one_child(piece.cell, digit)
-    child = piece.child(digit, @outline.shape.grandchildren(piece))
-    proof a_wanted_leaf_goes_to_its_child(@outline.shape, piece, children, digit, child)
+    child = piece.child(digit, @region.grandchildren(piece))
+    proof the_cap_changes_no_grandchildren(@region, piece)
+    proof a_wanted_leaf_goes_to_its_child(@region.geometry(), piece, children, digit, child)
     prove every other in 0..4 { has_digit(children.touched, other) == (other == digit) }
     prove children.partly == 0 or has_digit(children.partly, digit)
     piece = child

@@ -2,8 +2,8 @@
 // any change to the order, even among ties, changes which cells a covering has.
 
 import ./cell { Cell, Level, max_level }
-import ./outline { Piece, Region }
 import ./overlap { Overlaps }
+import ./region { Piece, Region }
 import ./zone { Zone }
 
 // A split's gain, as its place on `scale`. The highest goes first. A search compares ranks and not

@@ -19,11 +19,11 @@ spec fn Search.keeps_to(self, finest: Int) -> Bool {
 // The leaf is in a settled cell, or in a candidate, unless it's yet to be ruled out there.
 spec fn Search.keeps(self, leaf: Cell) -> Bool {
   covering.reaches(@settled, leaf)
-    or any each in @candidates.items() { wants(@outline.shape, each.piece(), leaf) }
+    or any each in @candidates.items() { wants(@region.geometry(), each.piece(), leaf) }
 }
 
-spec fn wants(shape: Shape, piece: Piece, leaf: Cell) -> Bool {
-  piece.cell.contains(leaf) and not shape.rules_out(piece, leaf)
+spec fn wants(region: Region, piece: Piece, leaf: Cell) -> Bool {
+  piece.cell.contains(leaf) and not region.rules_out(piece, leaf)
 }
 
 // A split lowers this, since a cell counts for more than its four children together.
@@ -42,43 +42,51 @@ spec fn work_at(level: Int) -> Int {
 
 // Why a search loses no leaf that the geometry doesn't rule out.
 
-proof fn a_wanted_leaf_is_in_a_touched_child(shape: Shape, piece: Piece, children: Overlaps) {
-  require piece.level == piece.cell.level() < max_level and shape.verdict(piece) == children
+proof fn a_wanted_leaf_is_in_a_touched_child(region: Region, piece: Piece, children: Overlaps) {
+  require piece.level == piece.cell.level() < max_level and region.verdict(piece) == children
   claim every leaf: Cell {
-    if wants(shape, piece, leaf) {
+    if wants(region, piece, leaf) {
       has_digit(children.touched, laws.digit_toward(piece.cell, leaf))
     }
   }
 }
 
 proof fn a_wanted_leaf_goes_to_its_child(
-  shape: Shape,
+  region: Region,
   piece: Piece,
   children: Overlaps,
   digit: Int,
   child: Piece,
 ) {
-  require piece.level == piece.cell.level() < max_level and shape.verdict(piece) == children
-  require 0 <= digit < 4 and identical(piece.child(digit, shape.grandchildren(piece)), child)
+  require piece.level == piece.cell.level() < max_level and region.verdict(piece) == children
+  require 0 <= digit < 4 and identical(piece.child(digit, region.grandchildren(piece)), child)
   require piece.cell.children() is some(all) and child.cell == all[digit]
   claim every leaf: Cell {
     if leaf.is_leaf()
-        and wants(shape, piece, leaf)
+        and wants(region, piece, leaf)
         and laws.digit_toward(piece.cell, leaf) == digit {
       child.cell.contains(leaf)
-        and if has_digit(children.partly, digit) { wants(shape, child, leaf) }
+        and if has_digit(children.partly, digit) { wants(region, child, leaf) }
     }
   }
 
   laws.a_leaf_is_in_one_child(piece.cell, digit)
 }
 
-proof fn keeping_a_verdict_changes_nothing(shape: Shape, piece: Piece, candidate: Candidate) {
-  require shape.verdict(piece) == candidate.children and piece.level == piece.cell.level()
+proof fn keeping_a_verdict_changes_nothing(region: Region, piece: Piece, candidate: Candidate) {
+  require region.verdict(piece) == candidate.children and piece.level == piece.cell.level()
   require candidate.cell == piece.cell and identical(candidate.depths, piece.depths)
   claim every leaf: Cell {
-    wants(shape, candidate.piece(), leaf) == wants(shape, piece, leaf)
+    wants(region, candidate.piece(), leaf) == wants(region, piece, leaf)
   }
+}
+
+proof fn the_cap_changes_no_piece(region: Region, cell: Cell) {
+  claim identical(region.geometry().piece(cell), region.piece(cell))
+}
+
+proof fn the_cap_changes_no_grandchildren(region: Region, piece: Piece) {
+  claim identical(region.geometry().grandchildren(piece), region.grandchildren(piece))
 }
 
 proof fn lowest_digit(digits: u8) {

@@ -12,18 +12,18 @@ fn by_cap(circle: Circle, parent: Cell) -> Overlaps {
 // Walks from each face that the circle's edge is on down to a leaf, by random steps along the edge.
 // Returns how many of the answers came from an ellipse.
 fn expect_the_caps_answers(circle: Circle, edit rng: random.Rng) -> Int {
-  var outline = Outline(:circle(circle)), answered = 0
-  for face, overlap in outline.visit_faces() {
+  var region = of_circle(circle), answered = 0
+  for face, overlap in region.visit_faces() {
     if overlap != :partly { continue }
 
-    var piece = outline.shape.piece(Cell.from_face(face))
+    var piece = region.piece(Cell.from_face(face))
     while piece.level < max_level {
-      children = outline.children(piece)
+      children = region.children(piece)
       expect children == by_cap(circle, piece.cell)
       answered += Int(piece.children is not none)
 
       digits = [0, 1, 2, 3].filter(digit => ((children.partly >> digit) & 1) == 1)
-      piece = piece.child(rng.choice(digits) else break, outline.shape.grandchildren(piece))
+      piece = piece.child(rng.choice(digits) else break, region.grandchildren(piece))
     }
   }
 
@@ -72,9 +72,9 @@ test "a circle that only just reaches or misses a cell gets the Cap's answer" (
     for digits in 3..=14 {
       circle =
         Circle(center, angle * earth_radius * (1.0 + (rng.float() - 0.5) / F64(10.pow(digits))))
-      var outline = Outline(:circle(circle))
-      if outline.visit_faces()[parent.face()] == :partly {
-        expect outline.children(outline.shape.piece(parent)) == by_cap(circle, parent)
+      var region = of_circle(circle)
+      if region.visit_faces()[parent.face()] == :partly {
+        expect region.children(region.piece(parent)) == by_cap(circle, parent)
       }
     }
   }
@@ -101,9 +101,9 @@ test "an ellipse gives up well before the Cap's answer changes" (place: Place, s
 
       leeway = 2e-13 * earth_radius + 1e-5 * radius
       for tried in [max(radius - leeway, 0.0), radius, radius + leeway] {
-        var outline = Outline(:circle(Circle(center, tried)))
-        if outline.visit_faces()[parent.face()] == :partly {
-          expect outline.shape.piece(parent).children is none
+        var region = of_circle(Circle(center, tried))
+        if region.visit_faces()[parent.face()] == :partly {
+          expect region.piece(parent).children is none
         }
       }
 
@@ -119,9 +119,8 @@ test "a cell stops enclosing a circle well before the Cap says so" (place: Place
     cell = Cell.at(center, min(rng.between(3, 40), max_level))
     (radius, _) = turning_point(0.0, earth_radius, r => stays_in(Circle(center, r), cell))
 
-    var outline =
-      Outline(:circle(Circle(center, max(radius * (1.0 - 1e-5) - 2e-13 * earth_radius, 0.0))))
-    if outline.visit_enclosing_cell(max_level) is some(enclosing) {
+    var region = of_circle(Circle(center, max(radius * (1.0 - 1e-5) - 2e-13 * earth_radius, 0.0)))
+    if region.visit_enclosing_cell(max_level) is some(enclosing) {
       expect enclosing.level() < cell.level()
     }
   }
@@ -139,8 +138,8 @@ test "the enclosing cell is the only one of its level that the circle touches" (
 ) {
   var rng = random.new(seed)
   for circle in [disk.circle(), any_circle(edit rng)] {
-    var outline = Outline(:circle(circle))
-    var enclosing = outline.visit_enclosing_cell(max_level) else continue
+    var region = of_circle(circle)
+    var enclosing = region.visit_enclosing_cell(max_level) else continue
     while enclosing.parent() is some(parent) {
       children = by_cap(circle, parent)
       expect children.touched.count_ones() == 1 and children.partly == children.touched
@@ -148,6 +147,6 @@ test "the enclosing cell is the only one of its level that the circle touches" (
       enclosing = parent
     }
 
-    expect outline.visit_faces().count(overlap => overlap != :outside) == 1
+    expect region.visit_faces().count(overlap => overlap != :outside) == 1
   }
 }
