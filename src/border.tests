@@ -1,6 +1,7 @@
 import math { tau }
 import random
 import ./helpers { turning_point }
+import ./tree { boxes_opened }
 import ./vector { Vector }
 
 fn edges_of(rings: [List<Spot>]) -> List<(Spot, Spot)> {
@@ -131,11 +132,9 @@ fn rewritten(rings: [List<Spot>], edit rng: random.Rng) -> List<List<Spot>> {
   all
 }
 
-// A call's time goes on the boxes that it opens. Unlike that time, this is the same on every run.
 fn Border.boxes_at(self, spot: Spot) -> Int {
   probe = Probe { triangle: Triangle { sides: spot.direction(), size: 0.0 }, margin: 3e-14 }
-  @loops.stretches.count(stretch => probe.may_touch(stretch.bounds))
-    + @lines.stretches.count(stretch => probe.may_touch(stretch.bounds))
+  boxes_opened(@loops, probe) + boxes_opened(@lines, probe)
 }
 
 // The tree has 11 levels. A point is usually in one or two boxes of each, and this allows four.

@@ -1,8 +1,10 @@
 // What lies within some distance of an edge. The edge is on a face's plane, but the distance is
 // measured over the globe.
 
+import ./bounds { Bounds }
 import ./grid { Triangle }
-import ./plane { Bounds, Probe, Spot }
+import ./plane { Spot }
+import ./probe { Probe }
 import ./vector { Vector }
 
 // An edge, and all that's near enough to it, so its ends are round. `reach` is the sine of the

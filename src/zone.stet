@@ -2,10 +2,12 @@
 
 import ./border { Border }
 import ./cell { Cell, Face }
+import ./flat_ring
 import ./grid { Triangle }
 import ./overlap { Overlap, Overlaps }
-import ./plane { Probe, Spot }
+import ./plane { Spot }
 import ./point { Point, earth_radius }
+import ./probe { Probe }
 
 // How far a corner may be from its ring's first, in meters. That's less than a quarter of the way
 // around the globe, so a ring lies in one hemisphere, and has a smaller side.
@@ -19,7 +21,7 @@ const point_margin = 3e-14
 // much more than a point can be outside its cell, so a covering has every point that its zone has.
 const cell_margin = 5e-14
 
-// In meters. A face's border only has the edges that are within `plane.apron` of the face.
+// In meters. A face's border only has the edges that are within `flat_ring.apron` of the face.
 const max_tolerance = 1000.0
 
 // A tolerance has margins for the same reasons. These are in radians, and come to 0.32 and 0.64
@@ -70,7 +72,7 @@ fn borders_of(rings: [List<Point>]) -> [Border; 8] {
   directions = rings.map(ring => ring.map(corner => corner.direction()))
   var borders = [Border([]); 8]
   for face in 0..8 {
-    flat = directions.map(ring => plane.flatten(ring, face))
+    flat = directions.map(ring => flat_ring.flatten(ring, face))
     borders[face] = Border(flat.filter(ring => not ring.is_empty()))
   }
 
