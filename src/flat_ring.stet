@@ -1,30 +1,31 @@
-// Cuts a ring down to the part that's on one face.
+// Rings on a face's plane, and how a ring on the globe is cut down to one.
 
 import ./cell { Face }
 import ./grid
 import ./plane { Spot }
 import ./vector { Vector }
 
+// Each corner is joined to the next, and the last to the first. A ring that's too small to measure
+// has just one corner, and so one edge of no length.
+pub data FlatRing { corners: List<Spot> } where corners.size > 0
+
 // Rings are cut off this far outside a face, so that the edges along the cut touch nothing in it.
 // That's over 6 km, which has to be more than any zone's tolerance.
 const apron = 1.0 / 1024.0
 
-// The corners of a flat ring that has the same inside and edges on `face` as a ring of unit vectors
-// does. Its first corner is repeated at the end. It has none if the ring is clear of the face.
-pub fn flatten(ring: [Vector], face: Face) -> List<Spot> {
+// A flat ring that has the same inside and edges on `face` as a ring of unit vectors does. Returns
+// none if the ring is clear of the face.
+pub fn flatten(ring: [Vector], face: Face) -> FlatRing? {
   var rest = ring.map(corner => grid.mirrored(corner, face))
   rest = cut(rest, Vector { x: 1.0 + apron, y: apron, z: apron })
   rest = cut(rest, Vector { x: apron, y: 1.0 + apron, z: apron })
   rest = cut(rest, Vector { x: apron, y: apron, z: 1.0 + apron })
+  if rest.is_empty() { return none }
 
-  var spots = rest.map(corner => Spot.toward(corner))
-  if spots.is_empty() { return spots }
-
-  // A ring that's too small to measure still keeps one edge, of no length.
-  spots.push(spots[0])
-  spots.dedup()
-  if spots.size == 1 { spots.push(spots[0]) }
-  spots
+  var corners = rest.map(corner => Spot.toward(corner))
+  corners.dedup()
+  if corners is [first, .., last] and first == last { _ = corners.pop() }
+  FlatRing { corners }
 }
 
 // The part of a ring that's in the hemisphere around `pole`, by Sutherland and Hodgman's method.

@@ -26,6 +26,13 @@ pub fn Spot.dot(self, other: Spot) -> F64 { @x * other.x + @y * other.y }
 // A quarter turn counterclockwise.
 pub fn Spot.turned(self) -> Spot { Spot { x: -@y, y: @x } }
 
+// Its ends are in order, so it's the same whichever way it was drawn.
+pub type Edge { pub readonly low: Spot, pub readonly high: Spot }
+
+pub Edge is Ordered
+
+pub fn Edge.new(from: Spot, to: Spot) -> Edge { Edge { low: min(from, to), high: max(from, to) } }
+
 // The least and the most that a shape's spots give, when they're multiplied by some direction.
 pub data Span { low: F64, high: F64 }
 

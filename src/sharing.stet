@@ -5,61 +5,58 @@
 // even number of times at each corner, so they can be joined into loops that enclose what the rings
 // did.
 
-import ./plane { Spot }
+import ./flat_ring { FlatRing }
+import ./plane { Edge, Spot }
 
-// Each ring ends by repeating its first corner. A line is a ring that goes there and back.
-pub data Separated { loops: List<List<Spot>>, lines: List<List<Spot>> = [] }
+pub data Separated { loops: List<FlatRing>, lines: List<Edge> = [] }
 
-// Its ends are in order, whichever way its ring runs.
-type Edge { low: Spot, high: Spot, ring: Int }
+// One time that a ring runs along an edge.
+type Use { edge: Edge, ring: Int }
 
 // A ring that shares no edge with another is kept as it is, even if it repeats an edge of its own.
-pub fn separate(take rings: List<List<Spot>>) -> Separated {
+pub fn separate(take rings: List<FlatRing>) -> Separated {
   if rings.size < 2 { return Separated { loops: rings } }
 
-  edges = sorted_edges(rings)
-  groups = edges.chunks_by(edge => (edge.low, edge.high))
+  all = sorted_uses(rings)
+  groups = all.chunks_by(each => each.edge)
   var shares = List.filled(rings.size, false)
   for copies in groups {
-    if copies.any(edge => edge.ring != copies[0].ring) {
-      for edge in copies { shares[edge.ring] = true }
+    if copies.any(each => each.ring != copies[0].ring) {
+      for each in copies { shares[each.ring] = true }
     }
   }
 
-  var loose = List<Edge>(), lines = List<List<Spot>>()
+  var loose = List<Edge>(), lines = List<Edge>()
   for copies in groups {
-    edge = copies[0]
-    if not shares[edge.ring] { continue }
-    if copies.size % 2 == 0 {
-      lines.push([edge.low, edge.high, edge.low])
-    } else {
-      loose.push(edge)
-    }
+    Use { edge, ring } = copies[0]
+    if not shares[ring] { continue }
+    if copies.size % 2 == 0 { lines.push(edge) } else { loose.push(edge) }
   }
 
   var loops = join(loose)
-  for ring, corners in take rings {
-    if not shares[ring] { loops.push(corners) }
+  for at, ring in take rings {
+    if not shares[at] { loops.push(ring) }
   }
 
   Separated { loops, lines }
 }
 
-fn sorted_edges(rings: [List<Spot>]) -> List<Edge> {
-  var edges = List<Edge>()
-  for ring, corners in rings {
-    for i in 1..corners.size {
-      (from, to) = (corners[i - 1], corners[i])
-      edges.push(Edge { low: min(from, to), high: max(from, to), ring })
+fn sorted_uses(rings: [FlatRing]) -> List<Use> {
+  var all = List<Use>()
+  for at, ring in rings {
+    var from = ring.corners[ring.corners.size - 1]
+    for to in ring.corners {
+      all.push(Use { edge: Edge(from, to), ring: at })
+      from = to
     }
   }
 
-  edges.sort_by(edge => (edge.low, edge.high))
-  edges
+  all.sort_by(each => each.edge)
+  all
 }
 
 // An even number of the edges have to end at each corner.
-fn join(edges: [Edge]) -> List<List<Spot>> {
+fn join(edges: [Edge]) -> List<FlatRing> {
   // An edge's ends are next to each other, so `end ^ 1` is the other one.
   ends = edges.flat_map(edge => [edge.low, edge.high])
 
@@ -69,18 +66,18 @@ fn join(edges: [Edge]) -> List<List<Spot>> {
   in_turn.sort_by(end => (ends[end], ends[end].bearing_to(ends[end ^ 1])))
   for i, end in in_turn { partners[end] = in_turn[i ^ 1] }
 
-  var loops = List<List<Spot>>(), is_used = List.filled(edges.size, false)
+  var loops = List<FlatRing>(), is_used = List.filled(edges.size, false)
   for first in 0..edges.size {
     if is_used[first] { continue }
 
-    var end = 2 * first, corners: List<Spot> = [ends[end]]
+    var end = 2 * first, corners = List<Spot>()
     while not is_used[end / 2] {
       is_used[end / 2] = true
-      corners.push(ends[end ^ 1])
+      corners.push(ends[end])
       end = partners[end ^ 1]
     }
 
-    loops.push(corners)
+    loops.push(FlatRing { corners })
   }
 
   loops

@@ -1,4 +1,5 @@
-// A tree of boxes around stretches of a border.
+// A tree of boxes around stretches of a border. It's built from chains, which are lists of corners
+// that are each joined to the next: once around a ring, or along a lone edge.
 //
 // A probe that touches no edge is all inside or all outside, and it's inside if a ray from it
 // crosses an odd number of edges. But that needn't follow the ray. A stretch and the straight line
@@ -7,54 +8,66 @@
 // opened.
 
 import ./bounds { Bounds }
+import ./flat_ring { FlatRing }
 import ./grid { Triangle }
 import ./halving
 import ./overlap { Overlap }
-import ./plane { Spot }
+import ./plane { Edge, Spot }
 import ./probe { Probe }
 import ./strip { Strip }
 
 // Each stretch is followed by those that it's divided into.
 pub type Tree { stretches: List<Stretch> = [] }
 
-// Part of a ring, or some whole rings, which end where they start. `parts` counts the stretches in
-// it at every depth. Only one that has none lists its corners.
+// Part of a chain, or some whole chains. `from` and `to` are the ends of the line that stands in
+// for it, which has no length for whole rings. `parts` counts the stretches in it at every depth.
+// Only one that has none lists its corners.
 type Stretch { bounds: Bounds, from: Spot, to: Spot, parts: Size = 0, corners: List<Spot> = [] }
 
 // A stretch with more edges than this is divided.
 const most_edges = 8
 
-pub fn Tree.new(take rings: List<List<Spot>>) -> Tree {
-  // This keeps the way that the rings were written from shaping the tree.
-  for edit ring in rings { start_at_least_corner(edit ring) }
-  rings.sort()
+pub fn Tree.of_rings(take rings: List<FlatRing>) -> Tree {
+  var chains = List<List<Spot>>()
+  for ring in take rings { chains.push(chain_around(ring)) }
+  Tree.of_chains(chains)
+}
+
+// These enclose nothing, so ask the tree whether a probe `touches` them, and not for its `overlap`.
+pub fn Tree.of_edges(edges: [Edge]) -> Tree {
+  Tree.of_chains(edges.map(edge => [edge.low, edge.high]))
+}
+
+// It starts at the least corner, and runs toward the lesser of that corner's neighbors. That keeps
+// the way that the ring was written from shaping the tree.
+fn chain_around(ring: FlatRing) -> List<Spot> {
+  first = ring.corners.find_min_by(corner => corner) else panic("a ring has corners")
+  var chain = ring.corners[first..] + ring.corners[..=first]
+  if chain[chain.size - 2] < chain[1] { chain.reverse() }
+  chain
+}
+
+fn Tree.of_chains(take chains: List<List<Spot>>) -> Tree {
+  // This keeps the order that they came in from shaping the tree.
+  chains.sort()
 
   var tree = Tree {}
-  if not rings.is_empty() { tree.add_rings(edit rings) }
+  if not chains.is_empty() { tree.add_chains(edit chains) }
   tree
 }
 
-// The ring then runs toward the lesser of that corner's neighbors.
-fn start_at_least_corner(edit ring: List<Spot>) {
-  last = ring.size - 1
-  first = ring.find_min_by(corner => corner) else panic("a ring has corners")
-  ring[..last].rotate_left(first)
-  ring[last] = ring[0]
-  if ring[last - 1] < ring[1] { ring.reverse() }
-}
-
-fn Tree.add_rings(edit self, edit rings: [List<Spot>]) {
-  require rings.size > 0
+fn Tree.add_chains(edit self, edit chains: [List<Spot>]) {
+  require chains.size > 0
   claim terminates
-  decreases rings.size
+  decreases chains.size
 
-  if rings is [only] { return @add_stretch(only) }
+  if chains is [only] { return @add_stretch(only) }
 
-  (at, half, bounds) = (@stretches.size, rings.size / 2, Bounds(rings.join([])))
-  @stretches.push(Stretch { bounds, from: rings[0][0], to: rings[0][0] })
-  halving.sort_into_halves(edit rings, bounds)
-  @add_rings(edit rings[..half])
-  @add_rings(edit rings[half..])
+  (at, half, bounds) = (@stretches.size, chains.size / 2, Bounds(chains.join([])))
+  @stretches.push(Stretch { bounds, from: chains[0][0], to: chains[0][0] })
+  halving.sort_into_halves(edit chains, bounds)
+  @add_chains(edit chains[..half])
+  @add_chains(edit chains[half..])
   @stretches[at].parts = @stretches.size - at - 1
 }
 
@@ -75,6 +88,7 @@ fn Tree.add_stretch(edit self, corners: [Spot]) {
   @stretches[at].parts = @stretches.size - at - 1
 }
 
+// Says how much of a probe is in what a tree's rings enclose.
 pub fn Tree.overlap(self, probe: Probe) -> Overlap {
   var is_inside = false, at = 0
   while at < @stretches.size {
@@ -96,21 +110,43 @@ pub fn Tree.overlap(self, probe: Probe) -> Overlap {
   if is_inside { :inside } else { :outside }
 }
 
-pub fn Tree.any_strip(self, reach: F64, triangle: Triangle, passes: fn(Strip) -> Bool) -> Bool {
+pub fn Tree.touches(self, probe: Probe) -> Bool { @any_edge(probe, _ => true, (_, _) => true) }
+
+pub fn Tree.any_strip(
+  self,
+  reach: F64,
+  triangle: Triangle,
+  passes: readonly fn(Strip) -> Bool,
+) -> Bool {
   // This is much quicker than a strip, but can reach nearly four times as far.
   probe = Probe { triangle, margin: 1.5 * reach }
+  @any_edge(
+    probe,
+    bounds => passes(Strip.around(bounds, reach)),
+    (from, to) => passes(Strip { from, to, reach }),
+  )
+}
+
+// Says whether some edge that the probe touches passes a test. It skips the boxes that fail
+// `opens`.
+inline fn Tree.any_edge(
+  self,
+  probe: Probe,
+  opens: fn(Bounds) -> Bool,
+  passes: fn(Spot, Spot) -> Bool,
+) -> Bool {
   var at = 0
   while at < @stretches.size {
     stretch = @stretches[at]
     at += 1
-    if not (probe.may_touch(stretch.bounds) and passes(Strip.around(stretch.bounds, reach))) {
+    if not (probe.may_touch(stretch.bounds) and opens(stretch.bounds)) {
       at += stretch.parts
       continue
     }
 
     for i in 1..stretch.corners.size {
       (from, to) = (stretch.corners[i - 1], stretch.corners[i])
-      if probe.touches(from, to) and passes(Strip { from, to, reach }) { return true }
+      if probe.touches(from, to) and passes(from, to) { return true }
     }
   }
 

@@ -72,8 +72,7 @@ fn borders_of(rings: [List<Point>]) -> [Border; 8] {
   directions = rings.map(ring => ring.map(corner => corner.direction()))
   var borders = [Border([]); 8]
   for face in 0..8 {
-    flat = directions.map(ring => flat_ring.flatten(ring, face))
-    borders[face] = Border(flat.filter(ring => not ring.is_empty()))
+    borders[face] = Border(directions.filter_map(ring => flat_ring.flatten(ring, face)))
   }
 
   borders
