@@ -2,16 +2,13 @@
 
 import ./cell { Face }
 import ./grid
+import ./margins { apron }
 import ./plane { Spot }
 import ./vector { Vector }
 
 // Each corner is joined to the next, and the last to the first. A ring that's too small to measure
 // has just one corner, and so one edge of no length.
 pub data FlatRing { corners: List<Spot> } where corners.size > 0
-
-// Rings are cut off this far outside a face, so that the edges along the cut touch nothing in it.
-// That's over 6 km, which has to be more than any zone's tolerance.
-const apron = 1.0 / 1024.0
 
 // A flat ring that has the same inside and edges on `face` as a ring of unit vectors does. Returns
 // none if the ring is clear of the face.

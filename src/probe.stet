@@ -4,8 +4,8 @@ import ./bounds { Bounds }
 import ./grid { Triangle }
 import ./plane { Span, Spot }
 
-// A triangle, and all that's within `margin` of it in each of x, y and z. On the globe, that
-// reaches from 0.7 to 2.5 times `margin` radians. A point is a triangle of no size.
+// A triangle, and all that's within `margin` of it in each of x, y and z. margins.stet says how far
+// that is on the globe. A point is a triangle of no size.
 pub data Probe { triangle: Triangle, margin: F64 }
 
 // The triangle's z corner.

@@ -11,6 +11,7 @@ import ./bounds { Bounds }
 import ./flat_ring { FlatRing }
 import ./grid { Triangle }
 import ./halving
+import ./margins
 import ./overlap { Overlap }
 import ./plane { Edge, Spot }
 import ./probe { Probe }
@@ -118,8 +119,8 @@ pub fn Tree.any_strip(
   triangle: Triangle,
   passes: readonly fn(Strip) -> Bool,
 ) -> Bool {
-  // This is much quicker than a strip, but can reach nearly four times as far.
-  probe = Probe { triangle, margin: 1.5 * reach }
+  // This touches every edge whose strip touches the triangle, and is much quicker than a strip.
+  probe = Probe { triangle, margin: margins.reach_on_plane(reach) }
   @any_edge(
     probe,
     bounds => passes(Strip.around(bounds, reach)),

@@ -4,6 +4,7 @@ import ./border { Border }
 import ./cell { Cell, Face }
 import ./flat_ring
 import ./grid { Triangle }
+import ./margins { max_tolerance }
 import ./overlap { Overlap, Overlaps }
 import ./plane { Spot }
 import ./point { Point, earth_radius }
@@ -11,23 +12,7 @@ import ./probe { Probe }
 
 // How far a corner may be from its ring's first, in meters. That's less than a quarter of the way
 // around the globe, so a ring lies in one hemisphere, and has a smaller side.
-const max_reach = 9_000_000.0
-
-// A point counts as on an edge if it's this near on a face's plane, which is from 0.13 to 0.47
-// micrometers. Rounding moves the longest edge by under 0.03.
-const point_margin = 3e-14
-
-// A cell counts as touched from 0.22 to 0.79 micrometers away. That's farther than a point does, by
-// much more than a point can be outside its cell, so a covering has every point that its zone has.
-const cell_margin = 5e-14
-
-// In meters. A face's border only has the edges that are within `flat_ring.apron` of the face.
-const max_tolerance = 1000.0
-
-// A tolerance has margins for the same reasons. These are in radians, and come to 0.32 and 0.64
-// micrometers.
-const point_leeway = 5e-14
-const cell_leeway = 1e-13
+const max_corner_distance = 9_000_000.0
 
 // The points that an odd number of rings enclose, and all those within a tolerance of a ring.
 // `reach` is the sine of the tolerance's angle, and is none for a tolerance of 0.
@@ -59,7 +44,9 @@ pub fn Zone.new(rings: [List<Point>], tolerance: F64 = 0.0) -> Zone fails Invali
   if rings.is_empty() { fail :no_rings }
   for at, ring in rings {
     if not has_three_places(ring) { fail :too_few_places(at) }
-    if ring.any(corner => ring[0].distance_to(corner) > max_reach) { fail :corner_too_far(at) }
+    if ring.any(corner => ring[0].distance_to(corner) > max_corner_distance) {
+      fail :corner_too_far(at)
+    }
   }
 
   if not (0.0 <= tolerance <= max_tolerance) { fail :tolerance(tolerance) }
@@ -82,7 +69,9 @@ spec fn are_sound(rings: [List<Point>]) -> Bool {
   rings.size > 0 and every ring in rings { is_sound(ring) }
 }
 
-spec fn is_sound(ring: [Point]) -> Bool { has_three_that_differ(ring) and is_in_reach(ring) }
+spec fn is_sound(ring: [Point]) -> Bool {
+  has_three_that_differ(ring) and is_near_its_first_corner(ring)
+}
 
 spec fn has_three_that_differ(ring: [Point]) -> Bool {
   any a in ring {
@@ -94,7 +83,7 @@ spec fn has_three_that_differ(ring: [Point]) -> Bool {
   }
 }
 
-spec fn is_in_reach(ring: [Point]) -> Bool {
+spec fn is_near_its_first_corner(ring: [Point]) -> Bool {
   every corner in ring { not (ring[0].distance_to(corner) > 9_000_000.0) }
 }
 
@@ -130,10 +119,11 @@ pub fn Zone.contains(self, point: Point) -> Bool {
   spot = Spot.toward(grid.mirrored(direction, face))
   border = @borders[face]
   triangle = Triangle { sides: spot.direction(), size: 0.0 }
-  if border.overlap(Probe { triangle, margin: point_margin }) != :outside { return true }
+  probe = Probe { triangle, margin: margins.for_points.edge_on_plane }
+  if border.overlap(probe) != :outside { return true }
 
-  reach = @reach else return false
-  border.any_strip(reach + point_leeway, triangle, strip => strip.contains(spot))
+  reach = (@reach else return false) + margins.for_points.tolerance_in_radians
+  border.any_strip(reach, triangle, strip => strip.contains(spot))
 }
 
 pub proof fn a_tolerance_only_adds(rings: [List<Point>], tolerance: F64, point: Point) {
@@ -148,10 +138,10 @@ internal fn Zone.overlap(self, cell: Cell) -> Overlap { @overlap_on(cell.face(),
 
 inline fn Zone.overlap_on(self, face: Face, triangle: Triangle) -> Overlap {
   border = @borders[face]
-  drawn = border.overlap(Probe { triangle, margin: cell_margin })
+  drawn = border.overlap(Probe { triangle, margin: margins.for_cells.edge_on_plane })
   if drawn == :inside { return :inside }
 
-  reach = (@reach else return drawn) + cell_leeway
+  reach = (@reach else return drawn) + margins.for_cells.tolerance_in_radians
   if drawn == :outside and not border.any_strip(reach, triangle, strip => strip.touches(triangle)) {
     return :outside
   }
