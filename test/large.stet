@@ -3,12 +3,7 @@
 import globecells { Cell, Circle, Covering, IndexedCovering, Point, Zone, cover, cover_zone }
 import math { tau }
 import random
-
-data Broken { rule: Text }
-
-fn check(holds: Bool, rule: Str) {
-  if not holds { fail Broken { rule } }
-}
+import ./support/checks { check, in_three_tries }
 
 fn cover_with_a_million_cells(circle: Circle) {
   covering = cover(circle, 1_000_000)
@@ -108,14 +103,13 @@ fn use_a_long_border() {
   time_a_long_border(25.0)
 }
 
-// These are the owner's limits. A busy machine gets three tries.
+// These are the owner's limits, and one try has to keep to them all.
 fn time_a_long_border(tolerance: F64) {
-  for _ in 0..3 {
-    (making, covering, asking) = use_a_large_zone([long_border()], tolerance)
-    if making < 1s and covering < 1s and asking < 2s { return }
-  }
-
-  fail Broken { rule: "a long border is quick" }
+  _ = in_three_tries("a long border is quick", () => {
+    times = use_a_large_zone([long_border()], tolerance)
+    (making, covering, asking) = times
+    if making < 1s and covering < 1s and asking < 2s { some(times) } else { none }
+  })
 }
 
 fn main() {

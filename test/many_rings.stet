@@ -3,26 +3,7 @@
 import globecells { Point, Zone, cover_zone }
 import math { tau }
 import random
-
-data Broken { rule: Text }
-
-fn check(holds: Bool, rule: Str) {
-  if not holds { fail Broken { rule } }
-}
-
-// Does some work, and returns its answer and how long it took. A busy machine gets three tries to
-// keep to the limit.
-fn timed<T: Owned, E>(name: Str, limit: Duration, work: fn() -> T fails E) -> (T, Duration) {
-  for _ in 0..3 {
-    start = Clock.monotonic()
-    answer = work()
-    took = Clock.monotonic() - start
-    Console.print("{name}: {took.ms()} ms")
-    if took < limit { return (answer, took) }
-  }
-
-  fail Broken { rule: "{name} takes under {limit.ms()} ms" }
-}
+import ./support/checks { check, timed }
 
 fn rim(k: F64, count: Int) -> Point {
   t = tau * k.floor_mod(F64(count)) / F64(count)
