@@ -2,6 +2,7 @@
 
 import random
 import /globecells { cover_zone }
+import /test/support/estate { Estate }
 import ./cell { Cell }
 import ./cover { BudgetTooSmall }
 import ./helpers { Path, all_cells, named, turning_point }
@@ -129,13 +130,7 @@ test "a point that a zone contains is in its covering, however tight the budget"
 }
 
 // A square degree, as `count` by `count` boxes that share their edges.
-fn parcels(count: Int) -> List<List<Point>> {
-  at = List.filled_by(count + 1, i => F64(i) / F64(count))
-  List.filled_by(count * count, i => {
-    (row, column) = (i / count, i % count)
-    box(44.0 + at[row], 7.0 + at[column], 44.0 + at[row + 1], 7.0 + at[column + 1])
-  })
-}
+fn parcels(count: Int) -> List<List<Point>> { Estate { south: 44.0, west: 7.0, count }.parcels() }
 
 // The same square, in `count` columns that run along each other with different corners.
 fn columns(count: Int) -> List<List<Point>> {
@@ -194,25 +189,13 @@ test "a covering has what a tolerance adds, even on a face that no ring reaches"
 }
 
 test "a missing parcel is covered like a hole in the outline" {
-  post = List.filled_by(31, i => {
-    List.filled_by(31, j => Point(47.0 + F64(i) / 30.0, 10.0 + F64(j) / 30.0))
-  })
-
-  var all: List<List<Point>> = List.filled_by(900, at => {
-    (i, j) = (at / 30, at % 30)
-    [post[i][j], post[i][j + 1], post[i + 1][j + 1], post[i + 1][j]]
-  })
-
+  town = Estate { south: 47.0, west: 10.0, count: 30 }
+  var all = town.parcels()
   missing = all.remove(15 * 30 + 15)
-  outline = List.filled_by(30, k => post[0][k])
-    + List.filled_by(30, k => post[k][30])
-    + List.filled_by(30, k => post[30][30 - k])
-    + List.filled_by(30, k => post[30 - k][0])
-
   zone = Zone(all)
   expect zone.contains(Point(47.51, 10.49)) and zone.contains(Point(47.51, 10.5))
   expect not zone.contains(Point(47.51, 10.51))
-  expect cover_zone(zone, 30_000, 18) == cover_zone(Zone([outline, missing]), 30_000, 18)
+  expect cover_zone(zone, 30_000, 18) == cover_zone(Zone([town.outline(), missing]), 30_000, 18)
 }
 
 fn Zone.expect_covered(self, points: [(F64, F64)]) {

@@ -4,6 +4,7 @@ import globecells { Point, Zone, cover_zone }
 import math { tau }
 import random
 import ./support/checks { check, timed }
+import ./support/estate { Estate }
 
 fn rim(k: F64, count: Int) -> Point {
   t = tau * k.floor_mod(F64(count)) / F64(count)
@@ -60,24 +61,10 @@ fn use_sectors_that_share_edges() {
   check(answers == answer_the_grid(disk), "it has its rim's points")
 }
 
-fn post(i: Int, j: Int) -> Point { Point(47.0 + F64(i) / 150.0, 10.0 + F64(j) / 150.0) }
-
-fn parcels() -> List<List<Point>> {
-  List.filled_by(150 * 150, at => {
-    (i, j) = (at / 150, at % 150)
-    [post(i, j), post(i, j + 1), post(i + 1, j + 1), post(i + 1, j)]
-  })
-}
-
-fn outline() -> List<Point> {
-  List.filled_by(150, k => post(0, k))
-    + List.filled_by(150, k => post(k, 150))
-    + List.filled_by(150, k => post(150, 150 - k))
-    + List.filled_by(150, k => post(150 - k, 0))
-}
+const town = Estate { south: 47.0, west: 10.0, count: 150 }
 
 fn cover_parcels() {
-  (all, whole) = (parcels(), Zone([outline()]))
+  (all, whole) = (town.parcels(), Zone([town.outline()]))
   (zone, _) = timed("making the parcels", 1s, () => Zone(all))
   for (budget, level, limit, count) in [
     (100_000, 20, 2s, 66_537),
@@ -94,12 +81,15 @@ fn cover_parcels() {
 }
 
 fn cover_shuffled_parcels_with_a_tolerance() {
-  var all = parcels(), rng = random.new(1)
+  var all = town.parcels(), rng = random.new(1)
   for i in 0..all.size by 2 { all[i].reverse() }
   rng.shuffle(edit all)
   zone = Zone(all, 25.0)
   (exact, _) = timed("covering them within 25 m", 5s, () => cover_zone(zone, 100_000, 20))
-  check(exact == cover_zone(Zone([outline()], 25.0), 100_000, 20), "they get their outline's cells")
+  check(
+    exact == cover_zone(Zone([town.outline()], 25.0), 100_000, 20),
+    "they get their outline's cells",
+  )
 }
 
 fn main() {
