@@ -78,17 +78,17 @@ fn service_area(circles: [Circle]) -> Covering {
 
 fn locate<R: Owned>(
   positions: [Position],
-  zones: [Cell],
+  watched: [Cell],
   cities: [City<R>],
   area: R,
   holds: fn(R, Cell) -> Bool,
 ) -> u64 {
-  var checksum: u64 = 0, in_zones = 0, in_coarse = 0, in_fine = 0, in_area = 0
+  var checksum: u64 = 0, in_watched = 0, in_coarse = 0, in_fine = 0, in_area = 0
   for i, position in positions {
     leaf = Cell.at(position.point())
     checksum = mix(checksum, leaf.number)
-    for zone in zones {
-      if zone.contains(leaf) { in_zones += 1 }
+    for cell in watched {
+      if cell.contains(leaf) { in_watched += 1 }
     }
 
     city = cities[position.city]
@@ -104,7 +104,7 @@ fn locate<R: Owned>(
     }
   }
 
-  for count in [in_zones, in_coarse, in_fine, in_area] { checksum = mix(checksum, u64(count)) }
+  for count in [in_watched, in_coarse, in_fine, in_area] { checksum = mix(checksum, u64(count)) }
   checksum
 }
 
@@ -150,7 +150,7 @@ fn busy_spell<R: Owned>(keep: fn(take Covering) -> R, holds: fn(R, Cell) -> Bool
     Point(120.0 * rng.float() - 55.0, 360.0 * rng.float() - 180.0)
   })
 
-  zones = List.filled_by(10, i => Cell.at(centers[i], 5 + i * 15 / 9))
+  watched = List.filled_by(10, i => Cell.at(centers[i], 5 + i * 15 / 9))
   circles = List.filled_by(5000, _ => {
     Circle(any_position(edit rng, centers).point(), any_radius(edit rng, 300.0, 3000.0))
   })
@@ -176,7 +176,7 @@ fn busy_spell<R: Owned>(keep: fn(take Covering) -> R, holds: fn(R, Cell) -> Bool
   var located = Part { name: "10 million positions" }
   for _ in 0..10_000_000 / batch_size {
     positions = List.filled_by(batch_size, _ => any_position(edit rng, centers))
-    located.run(() => locate(positions, zones, cities, area, holds))
+    located.run(() => locate(positions, watched, cities, area, holds))
   }
 
   located.report()

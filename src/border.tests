@@ -163,6 +163,6 @@ test "a point is in few boxes, however the rings are written" (layout: Layout, s
   expect_few_boxes(layout, seed)
 }
 
-test "that holds for a fan whose two sides take turns when its rings are sorted" {
+test "a point is in few boxes of a fan whose two sides take turns when its rings are sorted" {
   expect_few_boxes(:fan, 3_103_924_962)
 }

@@ -44,7 +44,7 @@ fn expect_on_rim(center: Point, point: Point) {
   expect Circle(center, distance.nextafter(0.0)).contains(point) == (distance == 0.0)
 }
 
-test "so is that of a circle of any size, in any direction" (place: Place, seed: u32) {
+test "a rim is exactly at its radius, for any size and direction" (place: Place, seed: u32) {
   var rng = random.new(seed)
   for center in [place.point(), any_point(edit rng)] {
     for _ in 0..50 {
@@ -55,7 +55,7 @@ test "so is that of a circle of any size, in any direction" (place: Place, seed:
 }
 
 // The difference of two such longitudes is nearly 360, so it's rounded most coarsely.
-test "so is that of a tiny circle that crosses longitude 180" (seed: u32) {
+test "a tiny circle's rim is exactly at its radius across longitude 180" (seed: u32) {
   var rng = random.new(seed)
   for _ in 0..100 {
     span = 1e-9 * 1e-3.pow(rng.float())
@@ -92,7 +92,7 @@ test "a circle can hold all three corners and not the middle" {
 }
 
 // In radians, for a circle of any size.
-const tolerance = 1.05e-13
+const margin_with_rounding = 1.05e-13
 
 fn check_overlap(circle: Circle, cell: Cell) {
   (center, angle) = (circle.center.direction(), circle.radius / earth_radius)
@@ -100,8 +100,9 @@ fn check_overlap(circle: Circle, cell: Cell) {
   farthest = pi - angle_to_cell(center.times(-1.0), cell)
   match overlap_of(circle, cell) {
     :outside => expect nearest > angle + margin / 2.0
-    :partly => expect nearest < angle + tolerance and farthest > angle - tolerance
-    :inside => expect farthest < angle + tolerance
+    :partly =>
+      expect nearest < angle + margin_with_rounding and farthest > angle - margin_with_rounding
+    :inside => expect farthest < angle + margin_with_rounding
   }
 }
 

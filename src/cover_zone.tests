@@ -159,7 +159,7 @@ test "the budget isn't wasted on shared edges, or on holes that are too small to
   }
 }
 
-test "nor do those take much of a budget that's enough for the finest level" {
+test "shared edges and tiny holes take little of a budget that's enough for the finest level" {
   for all in [parcels(2), parcels(30), columns(30), ponds(1000), rings.lake_with_an_island()] {
     zone = Zone(all)
     exact = cover_zone(zone, Int.max_value(), 12)

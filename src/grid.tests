@@ -93,7 +93,7 @@ test "a point gets the plain version's leaf" (place: Place) {
   expect Cell.at(place.point()) == plain.leaf_at(place.point())
 }
 
-test "so does one that's a hair from a leaf's corner" (seed: u32) {
+test "a point that's a hair from a leaf's corner gets the plain version's leaf" (seed: u32) {
   var rng = random.new(seed)
   for _ in 0..50 {
     corner = Cell.at(any_point(edit rng)).corners()[rng.below(3)]
@@ -103,7 +103,7 @@ test "so does one that's a hair from a leaf's corner" (seed: u32) {
 }
 
 // The quick positions are over 32 from the exact ones here, and on the other side of an edge.
-test "so does one where the quick way is far out" {
+test "a point gets the plain version's leaf where the quick way is far out" {
   point = Point(2.861018793009546, 96.87379070547105)
   expect Cell.at(point) == plain.leaf_at(point)
   expect Cell.at(point).number == 3_774_143_109_847_244_557

@@ -29,12 +29,15 @@ test "an index of a circle's covering gives its answers" (disk: Disk, budget: u8
   expect_the_coverings_answers(cover(any_circle(edit rng), 8 + Int(budget)), edit rng)
 }
 
-test "so does an index of any cells, large and small" (paths: List<Path>, seed: u32) {
+test "an index of any cells, large and small, gives their covering's answers" (
+  paths: List<Path>,
+  seed: u32,
+) {
   var rng = random.new(seed)
   expect_the_coverings_answers(Covering(paths.map(path => path.cell())), edit rng)
 }
 
-test "so does an index of many circles" {
+test "an index of many circles gives their covering's answers" {
   var rng = random.new(1), cells = List<Cell>()
   for _ in 0..30 {
     cells.extend(cover(Circle(any_point(edit rng), 2000.0), 100).cells)

@@ -39,7 +39,7 @@ test "an ellipse's answers are the Cap's, all the way down" (disk: Disk, seed: u
 }
 
 // A face's corner is the nearest that it comes to its plane's horizon.
-test "so are those of the largest ellipse, where it only just takes in a face's corner" (
+test "the largest ellipse gives the Cap's answers where it only just takes in a face's corner" (
   seed: u32,
 ) {
   var rng = random.new(seed)

@@ -15,20 +15,23 @@ test "keys in a row, in any of the bits, need few spare slots" {
   expect expect_own_slots(List.filled_by(2000, i => u64(i) << shift)).size < 3000
 }
 
-// Keys that an odd multiplier gives nearly the same hash.
-fn bunched_keys(multiplier: u64, count: Int, edit rng: random.Rng) -> List<u64> {
+// What undoes an odd multiplier. Each of Newton's steps doubles the number of bits that are right.
+fn inverse_of(multiplier: u64) -> u64 {
   var inverse = multiplier
   for _ in 0..5 { inverse *%= 2 -% multiplier *% inverse }
+  inverse
+}
 
+// Keys that an odd multiplier gives nearly the same hash.
+fn bunched_keys(multiplier: u64, count: Int, edit rng: random.Rng) -> List<u64> {
+  inverse = inverse_of(multiplier)
   List.filled_by(count, _ => (rng.next() >> 24) *% inverse)
 }
 
 test "keys that the first multiplier puts in one bucket still get slots" {
   var seed: u64 = 0
   first = next_multiplier(edit seed)
-  var inverse = first
-  for _ in 0..5 { inverse *%= 2 -% first *% inverse }
-
+  inverse = inverse_of(first)
   keys = List.filled_by(200, i => u64(i) *% inverse)
   expect keys.all(key => hash(key, first, keys.size) == hash(0, first, keys.size))
   _ = expect_own_slots(keys)

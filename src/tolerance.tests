@@ -43,7 +43,11 @@ test "a point that a tolerance only just reaches is in every covering" (
   }
 }
 
-test "so is one that's where the cells meet" (place: Place, level: Level, seed: u32) {
+test "where cells meet, a point that a tolerance only just reaches is in cells that count" (
+  place: Place,
+  level: Level,
+  seed: u32,
+) {
   var rng = random.new(seed)
   corner = Cell.at(place.point(), level).corners()[rng.below(3)]
   point = point_from(corner, 1e-15 * F64(rng.below(3)), tau * rng.float())
