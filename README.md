@@ -1,31 +1,100 @@
 # globecells
 
-One 64-bit number for a triangle of the globe, at any scale. A package for Stet programs.
+globecells is a package for Stet programs that have to find the places in an area, such as the shops
+near a customer or the scooters in a parking zone. It gives each place a 64-bit number, so that any
+sorted list or database index can do the search.
 
-The globe has eight faces, and each triangle divides into four, down to level 30. A cell's
-descendants take up one range of numbers, so "what's near here?" becomes a few range scans of any
-sorted index.
+The globe has eight triangular *faces*, which meet at *seams*: the equator, and longitudes 0, 90,
+180 and -90. Each triangle divides into four, from level 0 down to level 30, where a side is about a
+centimeter. Every one of those triangles is a *cell*, and one of level 30 is a *leaf*. Each cell has
+a number, and the cells inside it take up one unbroken range of numbers.
 
-## Using it
+## Storing places and finding them
 
-Add it to your program with `stet add path/to/globecells geo/globecells`.
+1. Store each place under the number of its leaf, and keep them sorted by that.
+2. Ask for a *covering* of a circle or a zone. That's a few cells which together hold all of it.
+   Your *budget* is the most cells that it may have.
+3. Scan the range of each of those cells, and keep the places that the circle or zone contains.
+
+To try it, make a program with `stet new places tool empty`. In that folder, add this package with
+`stet add path/to/globecells geo/globecells`, and put this in src/main.stet:
 
 ```stet
-import geo/globecells { Cell, Circle, Point, cover }
+import geo/globecells { Cell, Circle, Covering, Point, Zone, cover, cover_zone }
+
+data Landmark { name: Text, point: Point, number: u64 }
+
+fn landmark(name: Str, latitude: F64, longitude: F64) -> Landmark {
+  point = Point(latitude, longitude)  // These are in degrees.
+  Landmark { name, point, number: Cell.at(point).number }
+}
+
+// Makes one range scan for each cell. `landmarks` is sorted by number, like a database's index.
+fn scan(landmarks: [Landmark], covering: Covering) -> List<Landmark> {
+  var found = List<Landmark>()
+  for cell in covering.cells {
+    start = landmarks.partition_point(each => each.number < cell.range_first())
+    end = landmarks.partition_point(each => each.number <= cell.range_last())
+    found.extend(landmarks[start..end])
+  }
+
+  found
+}
 
 fn main() {
-  tower = Point(48.8584, 2.2945)  // latitude and longitude, in degrees
-  cell = Cell.at(tower, 10)
-  Console.print("{cell} is {cell.number}, and is next to {cell.neighbors()}")
+  landmarks = [
+    landmark("Big Ben", 51.5007, -0.1246),
+    landmark("Cutty Sark", 51.4829, -0.0096),
+    landmark("Eiffel Tower", 48.8584, 2.2945),
+    landmark("Sydney Opera House", -33.8568, 151.2153),
+    landmark("Thames Barrier", 51.4977, 0.0367),
+    landmark("Tower Bridge", 51.5055, -0.0754),
+  ].sorted_by(each => each.number)
 
-  // At most 20 cells that hold everything within 5 km.
-  nearby = cover(Circle(tower, 5000.0), 20)
-  Console.print("{nearby.contains_point(Point(48.8606, 2.3376))}")  // The Louvre: true
-  for piece in nearby.cells { Console.print("{piece.range_first()} to {piece.range_last()}") }
+  observatory = Point(51.4769, -0.0005)
+  cell = Cell.at(observatory, 10)
+  Console.print("The Royal Observatory is in cell {cell}, whose number is {cell.number}.")
+  Console.print("Its neighbors are {cell.neighbors()}.")
+
+  // A covering is larger than its circle or zone, so what a scan finds still has to be tested.
+  Console.print("Within 7 km of it:")
+  circle = Circle(observatory, 7000.0)
+  for near in scan(landmarks, cover(circle, 8)) {
+    if circle.contains(near.point) {
+      Console.print("  {near.name}, {observatory.distance_to(near.point).to_fixed(0)} m")
+    }
+  }
+
+  Console.print("In central London:")
+  corners = [Point(51.49, -0.15), Point(51.49, -0.06), Point(51.53, -0.06), Point(51.53, -0.15)]
+  zone = Zone([corners])
+  for near in scan(landmarks, cover_zone(zone, 8)) {
+    if zone.contains(near.point) { Console.print("  {near.name}") }
+  }
 }
 ```
 
-demo/main.stet searches a sorted list of landmarks that way.
+Then `stet run` prints:
+
+```text
+The Royal Observatory is in cell 2/3111333131, whose number is 6539150792639643648.
+Its neighbors are [2/3111333130, 0/3111333131, 2/3111333102].
+Within 7 km of it:
+  Thames Barrier, 3462 m
+  Cutty Sark, 918 m
+  Tower Bridge, 6083 m
+In central London:
+  Big Ben
+  Tower Bridge
+```
+
+The same program is in this package's own folder, where `stet run demo/main.stet` runs it.
+
+The rules for cell numbers, and for how a covering is put together, are proved. The floating point
+geometry, which decides where a point or an edge lies, is only tested.
+[What's proved](#whats-proved) and [What's only tested](#whats-only-tested) have the details.
+
+## The calls
 
 | To | Call |
 |-|-|
@@ -47,8 +116,7 @@ demo/main.stet searches a sorted list of landmarks that way.
   very edge. An index adds about 2 bytes for each cell, or up to 10 if the cells are far apart,
   and takes about 15 ns a cell to build.
 - **A budget of 8 or more always works.** With less, `cover` and `cover_zone` fail with
-  `BudgetTooSmall { needed }` if the circle or zone touches more faces than that. Faces meet at the
-  equator and at longitudes 0, 90, 180 and -90.
+  `BudgetTooSmall { needed }` if the circle or zone touches more faces than that.
 - `Point` refuses a latitude past a pole, and `Circle` a negative radius. Both refuse NaN.
 - Check a level that comes from outside with `Level.of(n)`, since one that isn't 0 to 30 panics. Put
   a limit on such a budget too: `cover` can take over 30 bytes for each cell of it.
@@ -85,31 +153,20 @@ fn main() {
   each. Rings that lie apart, or only share edges, can go in one, in any order.
 - **Give neighboring rings the same corners.** Rings share an edge when each has an edge between the
   same two corners, in either direction. With the zone on both sides, that edge costs a covering
-  none of its budget and little time, so parcels get their outline's cells, or very nearly with a
-  tolerance. Where rings run along one line with different corners, or a lone ring doubles back on
-  itself, a large budget's covering can be looser, and can take minutes.
+  none of its budget, so parcels get their outline's cells, or very nearly with a tolerance. Where
+  rings run along one line with different corners, or a lone ring doubles back on itself, the edge
+  isn't shared, and a large budget's covering can be looser.
 - A ring encloses its smaller side, whichever way it runs. It may cross itself or longitude 180, go
   around a pole, and end by repeating its first corner.
 - `Zone` fails with an `InvalidZone`. That's `:no_rings`, `:too_few_places(ring)` for fewer than
   three different places, or `:corner_too_far(ring)` for a corner over 9,000 km from its ring's
   first. `ring` is the first faulty one, counted from 0. If the rings are sound, it's
   `:tolerance(meters)` for a tolerance that isn't a number from 0 to 1,000.
-- A point that's outside by less than a micrometer may get either answer, but always the same one.
+- A point that's less than a micrometer beyond the zone and its tolerance may get either answer, but
+  always the same one.
 - A covering is usually about as tight as its budget allows, but a small budget can do much worse
   for scattered rings. With seven small islands and a budget of 8, 99 zones in 100 were within 1.4
   times the least area possible. But one had three times, and a similar zone had nearly four.
-
-### Zones that strangers draw
-
-**A budget alone doesn't bound the time,** and no shape is refused for being slow. With a budget of
-10,000, covering 2,500 nested boxes takes over half a minute. So a service should limit:
-
-- **The corners, over all of a zone's rings, as well as the budget.** For nested boxes, ten times as
-  much of either takes up to twenty times as long. 250 of them take 2 s with a budget of 10,000, and
-  0.1 s with 1,000. The corners also bound the time for `Zone` and `contains`.
-- **The tolerance,** which can make covering tens of times as slow. See Speed, below.
-- **The processor time,** if it needs a firm limit. Call `cover_zone` inside `tasks.isolated`, with
-  `limits: tasks.Limits { cpu: :total(1s) }`. A JavaScript build doesn't enforce that.
 
 ### A tolerance for GPS error
 
@@ -160,7 +217,8 @@ Times are on one core of a shared Xeon, and vary by a quarter from run to run. F
 
 `cover` takes about three times as long for a circle of over 1,270 km, or a budget near a million.
 
-bench/load.stet is a location service's busy spell. It takes 2.7 s, or 1.3 s with `indexed`, in 19 MB:
+bench/load.stet is a location service's busy spell. It takes 2.7 s, or 1.3 s with `indexed`, in 19
+MB:
 
 | Part | Time |
 |-|-|
@@ -183,20 +241,37 @@ test/many_rings.stet times 22,500 parcels that share their edges. They're made i
 their outline's 266,117 cells in 0.5 s. It also times 25,000 sectors around one mast. In any order,
 those take 0.6 s to cover with a budget of 10,000, and 0.7 s for a million points.
 
-A call takes longer the more stretches of border surround its point. With as many corners,
-`contains` takes 8 µs in a star of 25,000 spikes, 0.5 ms in rings that are nested 25,000 deep, and
-2 ms in a random scribble. Covering those slows down in step.
+### What makes a zone slow
 
-A tolerance slows covering too, by no fixed factor, and most where many edges are within it of one
-place. For a round ring of radius 300 meters, with 100,000 corners that each have 3 meters of noise,
-a tolerance of 1,000 takes a budget of 10,000 from about half a second to 13 s. Shared edges near
-the outline count for that, so small parcels with a tolerance can take six times as long as their
-outline.
+- **Many stretches of border around one place.** With 100,000 corners, `contains` takes 8 µs in a
+  star of 25,000 spikes, 0.5 ms in rings that are nested 25,000 deep, and 2 ms in a random scribble.
+  Covering those slows down in step. For nested boxes, ten times the corners or the budget takes up
+  to twenty times as long. Covering 250 of them takes 0.1 s with a budget of 1,000, and 2 s with
+  10,000. With that budget, 2,500 take over half a minute.
+- **An edge that isn't shared, but has the zone on both sides.** A shared edge costs little time.
+  But where neighbors have different corners, or a lone ring doubles back, a large budget's covering
+  can take minutes.
+- **A tolerance.** It can make covering tens of times as slow. There's no fixed factor, and it's
+  worst where many edges are within the tolerance of one place. For a round ring of radius 300
+  meters, with 100,000 corners that each have 3 meters of noise, a tolerance of 1,000 takes a budget
+  of 10,000 from about half a second to 13 s. Shared edges near the outline count for that, so small
+  parcels with a tolerance can take six times as long as their outline.
+
+### Zones that strangers draw
+
+**A budget alone doesn't bound the time,** and no shape is refused for being slow. So a service
+should limit:
+
+- **The corners, over all of a zone's rings, as well as the budget.** The corners also bound the
+  time for `Zone` and `contains`.
+- **The tolerance.**
+- **The processor time,** if it needs a firm limit. Call `cover_zone` inside `tasks.isolated`, with
+  `limits: tasks.Limits { cpu: :total(1s) }`. A JavaScript build doesn't enforce that.
 
 ## What's proved
 
-These hold for every call that returns. None of them says that any floating point is accurate, or
-that a call is quick. A *leaf* is a cell of level 30, the smallest kind.
+`stet prove --thorough` proves these, for every call that returns. None of them says that any
+floating point is accurate, or that a call is quick.
 
 **Cells**
 - A cell's range holds the cell and its descendants, and no other cell. `contains` says just that.
@@ -237,8 +312,9 @@ that a call is quick. A *leaf* is a cell of level 30, the smallest kind.
 
 ## What's only tested
 
-The floating point geometry is tested against a plain model that halves triangles, with points that
-are on or near seams and poles, and circles from a single point to the whole globe.
+`stet test --thorough --scripts` runs the tests. They compare the floating point geometry with a
+plain model that halves triangles, for points that are on or near seams and poles, and circles from
+a single point to the whole globe.
 
 - A point is inside its cell, to within 13 nanometers. A cell's corners, center and area are right.
 - **A covering leaves out no part of its circle.** The test measures the distance to every cell

@@ -1,24 +1,22 @@
-// Finds the landmarks near a place, the way that a location service would: it keeps them sorted by
-// cell, and turns a circle into a few range scans.
+// Finds the landmarks in a circle and in a zone, the way that a location service would. This is the
+// README's first example, and a test keeps the two the same.
 
-import globecells { Cell, Circle, Point, cover }
+import globecells { Cell, Circle, Covering, Point, Zone, cover, cover_zone }
 
-data Landmark { name: Text, point: Point, cell: Cell }
+data Landmark { name: Text, point: Point, number: u64 }
 
 fn landmark(name: Str, latitude: F64, longitude: F64) -> Landmark {
-  point = Point(latitude, longitude)
-  Landmark { name, point, cell: Cell.at(point) }
+  point = Point(latitude, longitude)  // These are in degrees.
+  Landmark { name, point, number: Cell.at(point).number }
 }
 
-// `landmarks` is sorted by cell, as a database's index would be.
-fn landmarks_in(circle: Circle, landmarks: [Landmark]) -> List<Landmark> {
+// Makes one range scan for each cell. `landmarks` is sorted by number, like a database's index.
+fn scan(landmarks: [Landmark], covering: Covering) -> List<Landmark> {
   var found = List<Landmark>()
-  for cell in cover(circle, 8).cells {
-    start = landmarks.partition_point(each => each.cell.number < cell.range_first())
-    end = landmarks.partition_point(each => each.cell.number <= cell.range_last())
-
-    // A covering is larger than its circle, so what it finds still has to be measured.
-    found.append(landmarks[start..end].filter(each => circle.contains(each.point)))
+  for cell in covering.cells {
+    start = landmarks.partition_point(each => each.number < cell.range_first())
+    end = landmarks.partition_point(each => each.number <= cell.range_last())
+    found.extend(landmarks[start..end])
   }
 
   found
@@ -32,16 +30,26 @@ fn main() {
     landmark("Sydney Opera House", -33.8568, 151.2153),
     landmark("Thames Barrier", 51.4977, 0.0367),
     landmark("Tower Bridge", 51.5055, -0.0754),
-  ].sorted_by(each => each.cell.number)
+  ].sorted_by(each => each.number)
 
-  // Greenwich is on a seam, so this circle is on two faces.
   observatory = Point(51.4769, -0.0005)
   cell = Cell.at(observatory, 10)
   Console.print("The Royal Observatory is in cell {cell}, whose number is {cell.number}.")
   Console.print("Its neighbors are {cell.neighbors()}.")
 
+  // A covering is larger than its circle or zone, so what a scan finds still has to be tested.
   Console.print("Within 7 km of it:")
-  for near in landmarks_in(Circle(observatory, 7000.0), landmarks) {
-    Console.print("  {near.name}, {observatory.distance_to(near.point).to_fixed(0)} m")
+  circle = Circle(observatory, 7000.0)
+  for near in scan(landmarks, cover(circle, 8)) {
+    if circle.contains(near.point) {
+      Console.print("  {near.name}, {observatory.distance_to(near.point).to_fixed(0)} m")
+    }
+  }
+
+  Console.print("In central London:")
+  corners = [Point(51.49, -0.15), Point(51.49, -0.06), Point(51.53, -0.06), Point(51.53, -0.15)]
+  zone = Zone([corners])
+  for near in scan(landmarks, cover_zone(zone, 8)) {
+    if zone.contains(near.point) { Console.print("  {near.name}") }
   }
 }
