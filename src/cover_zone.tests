@@ -2,9 +2,9 @@
 
 import random
 import /globecells { cover_zone }
-import /test/support/estate { Estate }
 import ./cell { Cell }
 import ./cover { BudgetTooSmall }
+import ./estate { Estate }
 import ./helpers { Path, all_cells, named, turning_point }
 import ./point { Point }
 import ./rings { Sketch, angle_between, box, micrometer, point_by_an_edge, ring }

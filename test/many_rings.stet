@@ -3,8 +3,8 @@
 import globecells { Point, Zone, cover_zone }
 import math { tau }
 import random
+import /src/estate { Estate }
 import ./support/checks { check, timed }
-import ./support/estate { Estate }
 
 fn rim(k: F64, count: Int) -> Point {
   t = tau * k.floor_mod(F64(count)) / F64(count)

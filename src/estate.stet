@@ -1,6 +1,7 @@
-// A grid of parcels, for both the scripts and the tests in src/.
+// A grid of parcels, which only tests use. The scripts in test/ need it too, so it isn't a .tests
+// file.
 
-import globecells { Point }
+import ./point { Point }
 
 // A square degree, cut into `count` by `count` parcels that share their edges.
 pub data Estate { south: F64, west: F64, count: Int }
