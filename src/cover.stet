@@ -148,7 +148,6 @@ simd fn Search.add_faces(edit self, overlaps: [Overlap; 8]) {
   }
 
   for face, overlap in overlaps {
-    invariant identical(@region.geometry(), (old @region).geometry())
     invariant @size() <= (old self).size() + face and @keeps_to(old @finest_level)
     invariant every leaf: Cell {
       if leaf.is_leaf() and leaf.face() < face {
@@ -306,7 +305,6 @@ inline fn Search.add(edit self, start: Piece) {
     digit = children.touched.trailing_zeros()
     proof laws.a_leaf_is_in_one_child(piece.cell, digit)
     child = piece.child(digit, @region.grandchildren(piece))
-    proof the_cap_changes_no_grandchildren(@region, piece)
     proof a_wanted_leaf_goes_to_its_child(@region.geometry(), piece, children, digit, child)
     prove every other in 0..4 { has_digit(children.touched, other) == (other == digit) }
     prove children.partly == 0 or has_digit(children.partly, digit)
