@@ -33,7 +33,7 @@ pub const earth_radius = point.earth_radius
 
 // Returns at most `budget` cells that together hold the whole circle. None is finer than
 // `finest_level`. A budget of 8 or more never fails.
-pub fn cover(circle: Circle, budget: Int, finest_level: Level = max_level) -> Covering
+pub simd fn cover(circle: Circle, budget: Int, finest_level: Level = max_level) -> Covering
     fails BudgetTooSmall {
   claim if succeeds { result.cells.size <= budget }
   claim if budget >= 8 { succeeds }
@@ -92,7 +92,7 @@ pub proof fn a_tighter_budget_only_makes_a_covering_coarser(
 }
 
 // The same as `cover`, for a zone.
-pub fn cover_zone(zone: Zone, budget: Int, finest_level: Level = max_level) -> Covering
+pub simd fn cover_zone(zone: Zone, budget: Int, finest_level: Level = max_level) -> Covering
     fails BudgetTooSmall {
   claim if succeeds { result.cells.size <= budget }
   claim if budget >= 8 { succeeds }

@@ -27,8 +27,8 @@ pub BudgetTooSmall is Shown {
 }
 
 // Returns at most `budget` cells that together hold the whole region. None is finer than
-// `finest_level`.
-pub simd fn cover_region(region: Region, budget: Int, finest_level: Level = max_level) -> Covering
+// `finest_level`. Its callers are `simd`, and inlining it saves them a copy of the region.
+pub inline fn cover_region(region: Region, budget: Int, finest_level: Level = max_level) -> Covering
     fails BudgetTooSmall {
   claim if succeeds { result.cells.size <= budget }
   claim if budget >= 8 { succeeds }
